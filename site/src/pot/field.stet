@@ -40,4 +40,21 @@ pub fn Field.at(self, point: Vector) -> F64 {
   blend(upper, lower, y - F64(row))
 }
 
+// Each node moves a share of the way to the mean of its neighbors. The total stays the same.
+pub fn Field.smoothed(self, share: F64) -> Field {
+  var smooth = Field(0.0)
+  for row in 0..rows {
+    for column in 0..columns {
+      beside =
+        @values[node(max(column - 1, 0), row)] + @values[node(min(column + 1, columns - 1), row)]
+      stacked =
+        @values[node(column, max(row - 1, 0))] + @values[node(column, min(row + 1, rows - 1))]
+      i = node(column, row)
+      smooth.values[i] = blend(@values[i], (beside + stacked) / 4.0, share)
+    }
+  }
+
+  smooth
+}
+
 fn blend(from: F64, to: F64, share: F64) -> F64 { from + (to - from) * share }
