@@ -1,0 +1,52 @@
+// A noodle, each of whose segments softens by the heat where it is.
+import ./flow { Flow }
+import ./softness { Softness, softened }
+import ./space { Vector }
+import ./strand { Grain, Joint }
+import ./water { Water }
+
+pub const segments = 24
+pub const length = F64(segments) * strand.segment_length
+
+// Each segment runs from one joint to the next.
+pub type Noodle {
+  pub readonly joints: List<Joint>,
+  pub readonly softness: List<Softness>,
+  grain: Grain,
+}
+  claim @softness.size == segments and @joints.size == segments + 1
+  claim every method { aged_fairly(old self, self) }
+
+// The brief's rule: a noodle keeps its number of segments, and none of them stiffens again.
+pub spec fn aged_fairly(before: Noodle, after: Noodle) -> Bool {
+  after.softness.size == before.softness.size
+    and every i in 0..before.softness.size { after.softness[i] >= before.softness[i] }
+}
+
+// A dry stick that runs from `foot` along `direction`, whose length is 1.
+pub fn Noodle.new(foot: Vector, direction: Vector, grain: Grain) -> Noodle {
+  claim every softness in result.softness { softness == 0 }
+
+  step = direction * strand.segment_length
+  joints = List.filled_by(segments + 1, i => Joint { position: foot + step * F64(i) })
+  Noodle { joints, softness: List.filled(segments, 0), grain }
+}
+
+pub fn Noodle.middle_of(self, segment: Int) -> Vector {
+  @joints[segment].position.mix(@joints[segment + 1].position, 0.5)
+}
+
+pub fn Noodle.cook(edit self, water: Water) {
+  claim every i in 0..segments {
+    @softness[i] == softened(old @softness[i], water.temperature_at(@middle_of(i)))
+  }
+
+  @softness =
+    List.filled_by(segments, i => softened(@softness[i], water.temperature_at(@middle_of(i))))
+}
+
+pub fn Noodle.drift(edit self, flow: Flow) {
+  claim @softness == old @softness
+
+  strand.advance(edit @joints, @softness.map(softness.doneness), @grain, flow)
+}

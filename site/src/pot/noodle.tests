@@ -1,0 +1,44 @@
+import ./space { vector }
+
+// It stands on the floor, and leans on the right wall with its tip out of the water.
+fn leaning() -> Noodle {
+  Noodle(vector(243.0, 236.0), vector(0.6, -0.8), Grain { floor: 10.0, wave: 0.0 })
+}
+
+fn soak(edit noodle: Noodle, temperature: F64, seconds: Int) {
+  (water, still) = (Water(temperature), Flow())
+  for _ in 0..seconds * space.ticks_a_second {
+    noodle.drift(still)
+    noodle.cook(water)
+  }
+}
+
+fn tip(noodle: Noodle) -> Vector { noodle.joints[segments].position }
+
+test "in cold water a noodle stays a straight, dry stick" {
+  var noodle = leaning()
+  soak(edit noodle, 15.0, 10)
+  expect noodle.softness.max() == 0
+  expect (tip(noodle) - noodle.joints[0].position).length() > length * 0.99
+  expect tip(noodle).y < -20.0
+}
+
+test "the end that's under water softens before the end that's out of it" {
+  var noodle = leaning()
+  soak(edit noodle, 100.0, 2)
+  expect noodle.softness[0] == softness.al_dente / 12
+  expect noodle.softness[segments - 1] < noodle.softness[0] / 2
+}
+
+test "a soft noodle slumps to the floor at its full length, and cold water doesn't stiffen it" {
+  var noodle = leaning()
+  soak(edit noodle, 100.0, 15)
+  cooked = copy noodle.softness
+  soak(edit noodle, 15.0, 10)
+  expect noodle.softness == cooked
+  expect noodle.joints.all(joint => joint.position.y > 190.0)
+  for i in 0..segments {
+    gap = (noodle.joints[i + 1].position - noodle.joints[i].position).length()
+    expect gap.is_near(strand.segment_length, 1.0)
+  }
+}

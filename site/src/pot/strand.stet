@@ -1,0 +1,102 @@
+// How a noodle moves: a chain of joints, which stays straight where it's dry and drifts where it's
+// soft. Nothing here can change how soft it is.
+import ./flow { Flow }
+import ./space { Vector, tick, vector }
+
+pub const segment_length = 14.0
+
+// A noodle hangs limp once it's this far toward al dente.
+const limp_doneness = 0.3
+
+const gravity = 900.0
+const sinking_speed = 32.0
+
+// Even a limp noodle springs weakly toward a shape of its own, which is wavy.
+const curl = 0.13
+const springiness = 0.015
+
+// Stiffness is applied over spans of these many joints to each side. Neighbors alone would need
+// hundreds of passes to hold a long stick straight.
+const spans = [8, 4, 2, 1]
+const passes = 5
+
+pub data Joint { position: Vector, velocity: Vector = vector(0.0, 0.0) }
+
+// What sets one noodle apart. They don't collide, so each has its own place in the heap on the
+// floor.
+pub data Grain { floor: F64, wave: F64 }
+
+// Moves the joints on by a tick. `doneness` has a number for each segment between them.
+pub fn advance(edit joints: [Joint], doneness: [F64], grain: Grain, flow: Flow) {
+  stiffness = doneness.map(done => (1.0 - done / limp_doneness).clamp(0.0, 1.0))
+  var points = List.filled_by(joints.size, i => drifted(joints[i], stiffness[max(i - 1, 0)], flow))
+  for _ in 0..passes {
+    for span in spans { straighten(edit points, stiffness, span) }
+    ripple(edit points, grain)
+    for i in 1..points.size { space_out(edit points, i - 1, i, 1.0) }
+    for i in 0..points.size {
+      points[i] = confined(points[i], joints[i].position, stiffness[max(i - 1, 0)], grain)
+    }
+  }
+
+  for i in 0..joints.size {
+    joints[i] = Joint { position: points[i], velocity: (points[i] - joints[i].position) / tick }
+  }
+}
+
+// Where a joint would go if it were free. A dry stick is heavy, and the current barely moves it.
+fn drifted(joint: Joint, stiffness: F64, flow: Flow) -> Vector {
+  velocity = if joint.position.y < 0.0 {
+    joint.velocity * 0.97 + vector(0.0, gravity * tick)
+  } else {
+    current = flow.at(joint.position) * (1.0 - 0.9 * stiffness)
+    joint.velocity.mix(current + vector(0.0, sinking_speed * (1.0 + 4.0 * stiffness)), 0.2)
+  }
+
+  joint.position + velocity * tick
+}
+
+// Makes a straight rod of each run of `span` segments on both sides of a joint. A run is only as
+// stiff as its softest segment.
+fn straighten(edit points: [Vector], stiffness: [F64], span: Int) {
+  for i in span..points.size - span {
+    weakest = stiffness[i - span..i + span].min() else 0.0
+    if weakest == 0.0 { continue }
+
+    strength = weakest * weakest * weakest
+    line_up(edit points, i, span, 0.0, strength)
+    space_out(edit points, i - span, i + span, strength)
+  }
+}
+
+fn ripple(edit points: [Vector], grain: Grain) {
+  for i in 1..points.size - 1 {
+    line_up(edit points, i, 1, curl * (F64(i) * 1.1 + grain.wave).sin(), springiness)
+  }
+}
+
+// Draws a joint toward the middle of the two that are `span` away, or to one side of that by `bow`.
+fn line_up(edit points: [Vector], i: Int, span: Int, bow: F64, strength: F64) {
+  (before, after) = (points[i - span], points[i + span])
+  wanted = before.mix(after, 0.5) + (after - before).perpendicular() * bow
+  shift = (wanted - points[i]) * (strength / 3.0)
+  points[i] += shift * 2.0
+  points[i - span] -= shift
+  points[i + span] -= shift
+}
+
+// Draws two joints toward being as far apart as they are on a straight noodle.
+fn space_out(edit points: [Vector], first: Int, last: Int, strength: F64) {
+  along = points[last] - points[first]
+  wanted = along.normalize_or_zero() * (segment_length * F64(last - first))
+  shift = (along - wanted) * (strength / 2.0)
+  points[first] += shift
+  points[last] -= shift
+}
+
+// Keeps a joint in the pot. A dry end digs in where it meets the floor, so that the stick can lean.
+fn confined(point: Vector, was: Vector, stiffness: F64, grain: Grain) -> Vector {
+  floor = space.depth - 3.0 - grain.floor * (1.0 - stiffness)
+  x = if point.y >= floor and stiffness > 0.0 { was.x } else { point.x }
+  vector(x.clamp(3.0, space.width - 3.0), point.y.clamp(space.rim + 3.0, floor))
+}
