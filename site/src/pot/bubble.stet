@@ -9,8 +9,9 @@ const seed_radius = 1.0
 const lift_off_radius = 3.0
 const largest_radius = 13.0
 
-// The chance at each tick that a bubble forms, for each degree above the boiling point.
-const forming_chance = 0.02
+// The chance at each tick that a bubble forms, a degree above the boiling point. It goes up with
+// the square of that excess, so a low flame only simmers.
+const forming_chance = 0.009
 
 // How hard a bubble drags the water up with it, for each unit of its radius.
 const lift = 1.6
@@ -69,7 +70,8 @@ pub fn Bubble.advance(
 fn Bubble.try_to_form(edit self, water: Water, altitude: Altitude, edit rng: Rng) {
   @position = vector(rng.float() * space.width, space.depth)
   (temperature, boiling) = (water.temperature_at(@position), boiling_point(altitude))
-  if temperature >= boiling and rng.float() < (temperature - boiling) * forming_chance {
+  excess = temperature - boiling
+  if temperature >= boiling and rng.float() < excess * excess * forming_chance {
     @radius = seed_radius
   }
 }

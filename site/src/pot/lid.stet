@@ -2,8 +2,8 @@
 // could hold up, and heights in tenths of the pot's units.
 
 pub const most_stones = 3
-const bare_weight = 200_000
-const stone_weight = 150_000
+const bare_weight = 300_000
+const stone_weight = 120_000
 
 // The push can't build past this, since the steam would whistle out round the spoon.
 pub const strongest_push = 1_000_000
@@ -45,7 +45,7 @@ pub fn Lid.new() -> Lid {
 }
 
 pub fn Lid.weight(self) -> Int {
-  claim result == 1000 * (200 + 150 * @stones)
+  claim result == 1000 * (300 + 120 * @stones)
 
   bare_weight + stone_weight * @stones
 }

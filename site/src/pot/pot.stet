@@ -1,0 +1,151 @@
+// The whole pot, with all that's in it and under it.
+import random { Rng }
+import ./bubble { Bubble, Pop }
+import ./burner { Burner }
+import ./flow { Flow }
+import ./lid { Lid, Stones }
+import ./mountain { Altitude }
+import ./noodle { Noodle }
+import ./space { Vector, vector }
+import ./spoon { Spoon }
+import ./strand { Grain }
+import ./water { Water }
+
+const most_bubbles = 220
+const noodles_in_a_bundle = 14
+
+// The push that a bursting bubble adds under the lid, for each square unit of its radius.
+const steam_in_a_bubble = 220.0
+
+pub type Pot {
+  pub readonly altitude: Altitude,
+  pub readonly burner: Burner,
+  pub readonly water: Water,
+  pub readonly flow: Flow,
+  pub readonly bubbles: List<Bubble>,
+  pub readonly lid: Lid,
+  pub readonly noodles: List<Noodle>,
+  pub readonly spoon: Spoon,
+  rng: Rng,
+}
+  // The brief's three rules hold across everything that can be done to a pot.
+  claim every method { bubbles_grew_fairly(old self, self) }
+  claim every method { lid.lifted_fairly(old @lid, @lid) }
+  claim every method { noodles_aged_fairly(old @noodles, @noodles) }
+
+spec fn bubbles_grew_fairly(before: Pot, after: Pot) -> Bool {
+  after.bubbles.size == before.bubbles.size and every i in 0..before.bubbles.size {
+    bubble.grew_fairly(before.bubbles[i], after.bubbles[i], after.water, after.altitude)
+  }
+}
+
+// Noodles only go into an empty pot, and all come out together.
+spec fn noodles_aged_fairly(before: [Noodle], after: [Noodle]) -> Bool {
+  before.is_empty()
+    or after.is_empty()
+    or (after.size == before.size
+      and every i in 0..before.size { noodle.aged_fairly(before[i], after[i]) })
+}
+
+// What there was to see and hear in a tick.
+pub data Events { pops: List<Pop>, has_clanked: Bool }
+
+// A pot of cold water.
+pub fn Pot.new(altitude: Altitude, burner: Burner, seed: Int) -> Pot {
+  Pot {
+    altitude,
+    burner,
+    water: Water(water.cold),
+    flow: Flow(),
+    bubbles: List.filled(most_bubbles, Bubble()),
+    lid: Lid(),
+    noodles: [],
+    spoon: Spoon {},
+    rng: random.new(seed),
+  }
+}
+
+pub fn Pot.boiling_point(self) -> F64 { mountain.boiling_point(@altitude) }
+
+pub fn Pot.carry_to(edit self, altitude: Altitude) { @altitude = altitude }
+
+pub fn Pot.set_burner(edit self, burner: Burner) { @burner = burner }
+
+pub fn Pot.set_stones(edit self, stones: Stones) { @lid.set_stones(stones) }
+
+pub fn Pot.splash(edit self) { @water.splash(spoon.slot.x) }
+
+pub fn Pot.add_noodles(edit self) {
+  if not @noodles.is_empty() { return }
+  for i in 0..noodles_in_a_bundle { @noodles.push(dry_noodle(i % 2 == 0, edit @rng)) }
+}
+
+// It starts a little above the floor, and falls against one wall or the other.
+fn dry_noodle(leans_left: Bool, edit rng: Rng) -> Noodle {
+  slant = 0.52 + 0.2 * rng.float()
+  direction = vector(if leans_left { -slant.sin() } else { slant.sin() }, -slant.cos())
+  tip = vector(if leans_left { 10.0 } else { space.width - 10.0 }, space.rim + 12.0)
+  grain = Grain { floor: 30.0 * rng.float(), wave: 6.0 * rng.float() }
+  Noodle(tip - direction * noodle.length, direction, grain)
+}
+
+pub fn Pot.take_noodles(edit self) -> List<Noodle> {
+  claim identical(result, old @noodles) and @noodles.is_empty()
+
+  replace(edit @noodles, [])
+}
+
+// Moves everything on by a tick. `hand` is where the cook is holding the spoon, if anywhere.
+pub fn Pot.advance(edit self, hand: Vector?) -> Events {
+  claim @noodles.size == old @noodles.size
+
+  @spoon.advance(hand, edit @flow)
+  for bubble in @bubbles { bubble.lift_water(edit @flow) }
+  @flow.advance(@water.temperatures)
+  @water.advance(@flow, @burner, mountain.boiling_point(@altitude))
+
+  pops = advance_bubbles(edit @bubbles, @water, @flow, @altitude, edit @rng)
+  catch_steam(edit @lid, pops)
+  has_clanked = @lid.advance()
+  advance_noodles(edit @noodles, @water, @flow)
+  Events { pops, has_clanked }
+}
+
+fn advance_bubbles(
+  edit bubbles: [Bubble],
+  water: Water,
+  flow: Flow,
+  altitude: Altitude,
+  edit rng: Rng,
+) -> List<Pop> {
+  claim every i in 0..bubbles.size {
+    bubble.grew_fairly(old bubbles[i], bubbles[i], water, altitude)
+  }
+
+  var pops = List<Pop>()
+  for i in 0..bubbles.size {
+    if bubbles[i].advance(water, flow, altitude, edit rng) is some(pop) { pops.push(pop) }
+  }
+
+  pops
+}
+
+// A bubble that collapses on the way up gives the lid nothing.
+fn catch_steam(edit lid: Lid, pops: [Pop]) {
+  claim lid.left == old lid.left and lid.right == old lid.right
+
+  for pop in pops {
+    if pop.ending == :collapsed { continue }
+    steam = (steam_in_a_bubble * pop.radius * pop.radius).to_int_clamped(0, 1_000_000)
+    lid.catch_steam(u32(steam), if pop.position.x < space.width / 2.0 { :left } else { :right })
+  }
+}
+
+fn advance_noodles(edit noodles: [Noodle], water: Water, flow: Flow) {
+  claim every i in 0..noodles.size { noodle.aged_fairly(old noodles[i], noodles[i]) }
+
+  for i in 0..noodles.size {
+    noodles[i].drift(flow)
+    noodles[i].cook(water)
+  }
+}

@@ -1,0 +1,138 @@
+import ./burner { Percent }
+import ./softness
+
+data Tally { bursts: Int = 0, collapses: Int = 0, clanks: Int = 0 }
+
+fn run(edit pot: Pot, seconds: Int) -> Tally {
+  var tally = Tally {}
+  for _ in 0..seconds * space.ticks_a_second {
+    events = pot.advance(none)
+    tally.bursts += events.pops.count(pop => pop.ending == :burst)
+    tally.collapses += events.pops.count(pop => pop.ending == :collapsed)
+    if events.has_clanked { tally.clanks += 1 }
+  }
+
+  tally
+}
+
+fn boiling(altitude: Altitude, flame: Percent) -> Pot {
+  var pot = Pot(altitude, Burner { flame }, 1)
+  pot.water = Water(pot.boiling_point())
+  _ = run(edit pot, 3)
+  pot
+}
+
+// The seconds until the lid first lifts, and the water's temperature then.
+fn first_dance(altitude: Altitude) -> (Int, F64) {
+  var pot = Pot(altitude, Burner { flame: 100 }, 1)
+  for seconds in 1..60 {
+    if run(edit pot, 1).clanks > 0 { return (seconds, pot.water.mean()) }
+  }
+
+  panic("the lid never lifted")
+}
+
+test "higher up, the lid dances sooner and at a lower heat" {
+  (sea_seconds, sea_heat) = first_dance(0)
+  (top_seconds, top_heat) = first_dance(mountain.summit)
+  expect top_seconds * 4 < sea_seconds * 3
+  expect 97.0 < sea_heat < 100.2 and 67.0 < top_heat < 70.4
+}
+
+fn mean_doneness(pot: Pot) -> F64 {
+  all = pot.noodles.flat_map(noodle => noodle.softness)
+  all.map(softness.doneness).sum() / F64(all.size)
+}
+
+test "higher up, the noodles stay stubborn" {
+  var by_the_sea = boiling(0, 70), on_top = boiling(mountain.summit, 70)
+  by_the_sea.add_noodles()
+  on_top.add_noodles()
+  _ = run(edit by_the_sea, 12)
+  _ = run(edit on_top, 12)
+  expect 0.4 < mean_doneness(by_the_sea) <= 0.5
+  expect 0.08 < mean_doneness(on_top) < 0.11
+}
+
+test "before the boil, bubbles form and collapse, and the lid feels nothing" {
+  var pot = Pot(0, Burner { flame: 100 }, 1)
+  pot.water = Water(72.0)
+  tally = run(edit pot, 3)
+  expect tally.collapses > 5 and tally.bursts == 0 and pot.lid.push == 0
+}
+
+test "a simmer leaves the lid alone, and so does a boil under three stones" {
+  var simmering = boiling(0, 20), weighted = boiling(0, 70), free = boiling(0, 70)
+  weighted.set_stones(3)
+  _ = run(edit weighted, 1)
+  expect run(edit simmering, 4) is Tally { bursts: 1..=9999, clanks: 0, .. }
+  expect run(edit weighted, 4).clanks == 0
+  expect run(edit free, 4).clanks > 10
+}
+
+test "with the flame out, hot water boils again when it's carried up" {
+  var pot = Pot(0, Burner { flame: 0 }, 1)
+  pot.water = Water(95.0)
+  expect run(edit pot, 1) == Tally {}
+
+  var bursts = 0
+  while pot.altitude < mountain.summit {
+    pot.carry_to(mountain.walk(pot.altitude, mountain.summit, 35))
+    bursts += pot.advance(none).pops.count(pop => pop.ending == :burst)
+  }
+
+  expect bursts > 20 and pot.water.mean() < 71.0
+}
+
+test "carried down, a boiling pot goes quiet" {
+  var pot = boiling(mountain.summit, 50)
+  pot.carry_to(0)
+  _ = run(edit pot, 1)
+  expect run(edit pot, 1) == Tally {}
+}
+
+test "the spoon drives the water along, and rests when it's let go" {
+  var pot = Pot(0, Burner { flame: 0 }, 1)
+  for _ in 0..20 { _ = pot.advance(vector(100.0, 206.0)) }
+  expect pot.flow.at(vector(200.0, 206.0)).x < -50.0
+  _ = run(edit pot, 3)
+  expect (pot.spoon.bowl - spoon.resting_place).length() < 1.0
+}
+
+test "a second bundle doesn't go in on top of the first" {
+  var pot = boiling(0, 70)
+  pot.add_noodles()
+  _ = run(edit pot, 1)
+  before = copy pot.noodles
+  pot.add_noodles()
+  expect pot.noodles == before and before.size == 14
+}
+
+type Move = carry(Altitude) | set_burner(Burner) | stir(i16, i16) | splash | add | take_out
+
+fn is_inside(point: Vector) -> Bool {
+  0.0 <= point.x <= space.width and space.rim <= point.y <= space.depth
+}
+
+test "whatever the cook does, everything stays in the pot and at a sane heat" (moves: [Move; 6]) {
+  set_time_limit(120s)
+
+  var pot = Pot(0, Burner { flame: 100 }, 1), hand: Vector? = none
+  pot.water = Water(98.0)
+  pot.add_noodles()
+  for move in moves {
+    match move {
+      :carry(altitude) => pot.carry_to(altitude)
+      :set_burner(burner) => pot.set_burner(burner)
+      :stir(x, y) => hand = vector(F64(x), F64(y))
+      :splash => pot.splash()
+      :add => pot.add_noodles()
+      :take_out => _ = pot.take_noodles()
+    }
+
+    for _ in 0..4 { _ = pot.advance(hand) }
+    expect pot.water.temperatures.values.all(temperature => 14.0 < temperature < 106.0)
+    expect pot.bubbles.all(bubble => is_inside(bubble.position))
+    expect pot.noodles.all(noodle => noodle.joints.all(joint => is_inside(joint.position)))
+  }
+}

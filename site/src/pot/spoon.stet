@@ -1,0 +1,42 @@
+// The wooden spoon. Its handle passes through a slot, so the cook never has to lift the lid.
+import ./flow { Flow }
+import ./space { Vector, tick, vector }
+
+pub const slot = vector(318.0, space.rim - 14.0)
+pub const resting_place = vector(408.0, 206.0)
+
+const bowl_radius = 22.0
+const top_speed = 900.0
+
+// The share of the difference between its speed and the spoon's that the water takes up in a tick.
+const grip = 0.55
+
+// The places round its bowl where it pushes the water.
+const paddle = [
+  vector(0.0, 0.0),
+  vector(16.0, 0.0),
+  vector(-16.0, 0.0),
+  vector(0.0, 16.0),
+  vector(0.0, -16.0),
+  vector(8.0, 8.0),
+  vector(-8.0, 8.0),
+  vector(8.0, -8.0),
+  vector(-8.0, -8.0),
+]
+
+pub data Spoon { bowl: Vector = resting_place }
+
+// Follows the cook's hand and stirs. With no hand on it, it slips back to rest and stirs nothing.
+pub fn Spoon.advance(edit self, hand: Vector?, edit flow: Flow) {
+  goal = hand else {
+    @bowl = @bowl.mix(resting_place, 0.06)
+    return
+  }
+
+  reach = (space.in_water(goal, margin: bowl_radius) - @bowl) * 0.3
+  step = reach.normalize_or_zero() * min(reach.length(), top_speed * tick)
+  @bowl += step
+  for offset in paddle {
+    flow.push(@bowl + offset, (step / tick - flow.at(@bowl + offset)) * grip)
+  }
+}
