@@ -14,7 +14,7 @@ const largest_radius = 13.0
 const forming_chance = 0.009
 
 // How hard a bubble drags the water up with it, for each unit of its radius.
-const lift = 1.6
+const lift = 1.3
 
 type Radius = F64 where 0.0 <= it <= largest_radius
 
@@ -80,7 +80,7 @@ fn Bubble.try_to_form(edit self, water: Water, altitude: Altitude, edit rng: Rng
 fn Bubble.next_position(self, flow: Flow, wobble: F64) -> Vector {
   if @position.y == space.depth and @radius < lift_off_radius { return @position }
 
-  velocity = flow.at(@position) * 0.7 + vector(wobble * 120.0, -70.0 - 14.0 * @radius)
+  velocity = flow.at(@position) * 0.7 + vector(wobble * 260.0, -70.0 - 14.0 * @radius)
   space.in_water(@position + velocity * tick, margin: @radius / 2.0)
 }
 

@@ -4,10 +4,10 @@ import ./field { Field, columns, node, rows, spacing }
 import ./space { Vector, tick, vector }
 
 // How fast water gains speed for each degree that it's warmer than the water beside it.
-const buoyancy = 22.0
+const buoyancy = 14.0
 
 // The share of its spin that the water keeps after a tick.
-const spin_kept = 0.988
+const spin_kept = 0.995
 const fastest_spin = 40.0
 
 // Each tick starts from the last one's stream function, so a few sweeps are enough to catch up.

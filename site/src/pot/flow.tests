@@ -37,6 +37,6 @@ test "water goes the way that it's pushed, and then comes to rest" {
   flow.advance(Field(20.0))
   expect flow.at(middle).dot(push) > 1000.0
 
-  for _ in 0..300 { flow.advance(Field(20.0)) }
+  for _ in 0..600 { flow.advance(Field(20.0)) }
   expect flow.at(middle).length() < 1.0
 }

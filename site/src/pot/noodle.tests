@@ -2,7 +2,7 @@ import ./space { vector }
 
 // It stands on the floor, and leans on the right wall with its tip out of the water.
 fn leaning() -> Noodle {
-  Noodle(vector(243.0, 236.0), vector(0.6, -0.8), Grain { floor: 10.0, wave: 0.0 })
+  Noodle(vector(228.0, 236.0), vector(0.6, -0.8), Grain { floor: 10.0, wave: 0.0 })
 }
 
 fn soak(edit noodle: Noodle, temperature: F64, seconds: Int) {
@@ -34,7 +34,7 @@ test "a soft noodle slumps to the floor at its full length, and cold water doesn
   var noodle = leaning()
   soak(edit noodle, 100.0, 15)
   cooked = copy noodle.softness
-  soak(edit noodle, 15.0, 10)
+  soak(edit noodle, 15.0, 25)
   expect noodle.softness == cooked
   expect noodle.joints.all(joint => joint.position.y > 190.0)
   for i in 0..segments {

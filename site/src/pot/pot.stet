@@ -50,12 +50,11 @@ spec fn noodles_aged_fairly(before: [Noodle], after: [Noodle]) -> Bool {
 // What there was to see and hear in a tick.
 pub data Events { pops: List<Pop>, has_clanked: Bool }
 
-// A pot of cold water.
-pub fn Pot.new(altitude: Altitude, burner: Burner, seed: Int) -> Pot {
+pub fn Pot.new(altitude: Altitude, burner: Burner, temperature: F64, seed: Int) -> Pot {
   Pot {
     altitude,
     burner,
-    water: Water(water.cold),
+    water: Water(temperature),
     flow: Flow(),
     bubbles: List.filled(most_bubbles, Bubble()),
     lid: Lid(),
@@ -82,11 +81,12 @@ pub fn Pot.add_noodles(edit self) {
 
 // It starts a little above the floor, and falls against one wall or the other.
 fn dry_noodle(leans_left: Bool, edit rng: Rng) -> Noodle {
-  slant = 0.52 + 0.2 * rng.float()
+  slant = 0.48 + 0.3 * rng.float()
   direction = vector(if leans_left { -slant.sin() } else { slant.sin() }, -slant.cos())
-  tip = vector(if leans_left { 10.0 } else { space.width - 10.0 }, space.rim + 12.0)
+  wall = if leans_left { 8.0 } else { space.width - 8.0 }
+  foot = vector(wall - direction.x * noodle.length, space.depth - 20.0)
   grain = Grain { floor: 30.0 * rng.float(), wave: 6.0 * rng.float() }
-  Noodle(tip - direction * noodle.length, direction, grain)
+  Noodle(foot, direction, grain)
 }
 
 pub fn Pot.take_noodles(edit self) -> List<Noodle> {

@@ -16,15 +16,14 @@ fn run(edit pot: Pot, seconds: Int) -> Tally {
 }
 
 fn boiling(altitude: Altitude, flame: Percent) -> Pot {
-  var pot = Pot(altitude, Burner { flame }, 1)
-  pot.water = Water(pot.boiling_point())
+  var pot = Pot(altitude, Burner { flame }, mountain.boiling_point(altitude), 1)
   _ = run(edit pot, 3)
   pot
 }
 
 // The seconds until the lid first lifts, and the water's temperature then.
 fn first_dance(altitude: Altitude) -> (Int, F64) {
-  var pot = Pot(altitude, Burner { flame: 100 }, 1)
+  var pot = Pot(altitude, Burner { flame: 100 }, water.cold, 1)
   for seconds in 1..60 {
     if run(edit pot, 1).clanks > 0 { return (seconds, pot.water.mean()) }
   }
@@ -55,8 +54,7 @@ test "higher up, the noodles stay stubborn" {
 }
 
 test "before the boil, bubbles form and collapse, and the lid feels nothing" {
-  var pot = Pot(0, Burner { flame: 100 }, 1)
-  pot.water = Water(72.0)
+  var pot = Pot(0, Burner { flame: 100 }, 72.0, 1)
   tally = run(edit pot, 3)
   expect tally.collapses > 5 and tally.bursts == 0 and pot.lid.push == 0
 }
@@ -71,8 +69,7 @@ test "a simmer leaves the lid alone, and so does a boil under three stones" {
 }
 
 test "with the flame out, hot water boils again when it's carried up" {
-  var pot = Pot(0, Burner { flame: 0 }, 1)
-  pot.water = Water(95.0)
+  var pot = Pot(0, Burner { flame: 0 }, 95.0, 1)
   expect run(edit pot, 1) == Tally {}
 
   var bursts = 0
@@ -92,7 +89,7 @@ test "carried down, a boiling pot goes quiet" {
 }
 
 test "the spoon drives the water along, and rests when it's let go" {
-  var pot = Pot(0, Burner { flame: 0 }, 1)
+  var pot = Pot(0, Burner { flame: 0 }, water.cold, 1)
   for _ in 0..20 { _ = pot.advance(vector(100.0, 206.0)) }
   expect pot.flow.at(vector(200.0, 206.0)).x < -50.0
   _ = run(edit pot, 3)
@@ -117,8 +114,7 @@ fn is_inside(point: Vector) -> Bool {
 test "whatever the cook does, everything stays in the pot and at a sane heat" (moves: [Move; 6]) {
   set_time_limit(120s)
 
-  var pot = Pot(0, Burner { flame: 100 }, 1), hand: Vector? = none
-  pot.water = Water(98.0)
+  var pot = Pot(0, Burner { flame: 100 }, 98.0, 1), hand: Vector? = none
   pot.add_noodles()
   for move in moves {
     match move {

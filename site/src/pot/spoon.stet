@@ -2,7 +2,7 @@
 import ./flow { Flow }
 import ./space { Vector, tick, vector }
 
-pub const slot = vector(318.0, space.rim - 14.0)
+pub const slot = vector(318.0, space.rim - 36.0)
 pub const resting_place = vector(408.0, 206.0)
 
 const bowl_radius = 22.0

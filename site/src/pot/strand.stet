@@ -3,17 +3,17 @@
 import ./flow { Flow }
 import ./space { Vector, tick, vector }
 
-pub const segment_length = 14.0
+pub const segment_length = 15.0
 
 // A noodle hangs limp once it's this far toward al dente.
 const limp_doneness = 0.3
 
 const gravity = 900.0
-const sinking_speed = 32.0
+const sinking_speed = 22.0
 
 // Even a limp noodle springs weakly toward a shape of its own, which is wavy.
-const curl = 0.13
-const springiness = 0.015
+const curl = 0.24
+const springiness = 0.03
 
 // Stiffness is applied over spans of these many joints to each side. Neighbors alone would need
 // hundreds of passes to hold a long stick straight.
@@ -50,7 +50,7 @@ fn drifted(joint: Joint, stiffness: F64, flow: Flow) -> Vector {
     joint.velocity * 0.97 + vector(0.0, gravity * tick)
   } else {
     current = flow.at(joint.position) * (1.0 - 0.9 * stiffness)
-    joint.velocity.mix(current + vector(0.0, sinking_speed * (1.0 + 4.0 * stiffness)), 0.2)
+    joint.velocity.mix(current + vector(0.0, sinking_speed * (1.0 + 5.0 * stiffness)), 0.2)
   }
 
   joint.position + velocity * tick

@@ -32,7 +32,7 @@ test "stirring moves heat about, and makes none" {
   var water = Water(90.0), flow = Flow()
   water.splash(200.0)
   before = water.mean()
-  for _ in 0..60 {
+  for _ in 0..90 {
     flow.advance(water.temperatures)
     water.drift(flow)
   }

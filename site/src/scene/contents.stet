@@ -1,0 +1,80 @@
+// Draws what's in the pot: the water, its bubbles and the noodles.
+import browser
+import ../pot/bubble { Bubble }
+import ../pot/field
+import ../pot/noodle { Noodle }
+import ../pot/softness
+import ../pot/space { vector }
+import ../pot/water { Water }
+import ./color
+import ./paint { Pen }
+
+// A noodle's color changes in steps of this much doneness, so that a run of segments is one stroke.
+const shade_step = 0.08
+
+// Paints a pixel for each of the water's nodes on `swatch`, and stretches that over the pot.
+pub fn draw_water(pen: Pen, swatch: OffscreenCanvas, water: Water) {
+  swatch_pen = swatch.get_context("2d") else return
+  swatch_pen.put_image_data(ImageData(heat_pixels(water), field.columns, field.rows), 0, 0)
+
+  half = field.spacing / 2.0
+  pen.draw_image(swatch, -half, -half, space.width + field.spacing, space.depth + field.spacing)
+}
+
+fn heat_pixels(water: Water) -> List<u8> {
+  mean = water.mean()
+  var pixels = List<u8>()
+  for i, temperature in water.temperatures.values {
+    daylight = 1.14 - 0.3 * F64(i) / F64(field.nodes)
+    shade = color.of_water(temperature, mean) * daylight
+    pixels.extend([byte(shade.red), byte(shade.green), byte(shade.blue), 255])
+  }
+
+  pixels
+}
+
+fn byte(level: F64) -> u8 { u8(level.to_int_clamped(0, 255)) }
+
+pub fn draw_bubble(pen: Pen, bubble: Bubble) {
+  if not bubble.exists() { return }
+
+  radius = bubble.radius
+  middle = vector(bubble.position.x, min(bubble.position.y, space.depth - radius))
+  paint.disc(pen, middle, radius, "#ffffff38")
+  paint.stroke(pen, 1.3, "#fffffff0")
+  if radius > 4.0 {
+    paint.disc(pen, middle - vector(radius, radius) * 0.36, radius * 0.22, "#fff")
+  }
+}
+
+// It pales and swells as it softens, segment by segment.
+pub fn draw_noodle(pen: Pen, noodle: Noodle) {
+  shades = noodle.softness.map(soft => (softness.doneness(soft) / shade_step).round() * shade_step)
+  pen.begin_path()
+  for i in 0..shades.size { trace_segment(pen, noodle, i) }
+  paint.stroke(pen, thickness(shades.max() else 0.0) + 1.8, "#3a200d70")
+
+  pen.begin_path()
+  for i, shade in shades {
+    trace_segment(pen, noodle, i)
+    if shades.get(i + 1) == shade { continue }
+    paint.stroke(pen, thickness(shade), color.of_noodle(shade).css())
+    pen.begin_path()
+  }
+}
+
+fn thickness(doneness: F64) -> F64 { 3.6 + 1.9 * doneness }
+
+// A curve that rounds off the joint at the segment's start, and ends at the segment's middle.
+fn trace_segment(pen: Pen, noodle: Noodle, i: Int) {
+  joint = noodle.joints[i].position
+  from = if i == 0 { joint } else { noodle.middle_of(i - 1) }
+  to = if i == noodle.softness.size - 1 {
+    noodle.joints[i + 1].position
+  } else {
+    noodle.middle_of(i)
+  }
+
+  pen.line_to(from.x, from.y)
+  pen.quadratic_curve_to(joint.x, joint.y, to.x, to.y)
+}

@@ -1,0 +1,42 @@
+// The canvas, and the loop that keeps it moving.
+import browser
+import ./cook
+import ./pot/field
+import ./scene/camera { Camera }
+import ./scene/scene
+
+// More pixels than this to each of the page's cost time, and add little.
+const finest_pixel_ratio = 2.0
+
+pub view Stage() {
+  <canvas
+    role="img"
+    aria-label="A cutaway pot on a burner"
+    on.mount={await animate(element)}
+  ></canvas>
+}
+
+fn animate(canvas: HTMLCanvasElement) {
+  pen = canvas.get_context("2d") else return
+  swatch = OffscreenCanvas(field.columns, field.rows)
+  var last_frame = await Window.next_frame()
+  loop {
+    now = await Window.next_frame()
+    cook.pass_time((now - last_frame) / 1000.0)
+    last_frame = now
+    scene.draw(pen, swatch, fit(canvas), cook.pot, now / 1000.0)
+  }
+}
+
+// Gives the canvas as many pixels as it covers on the screen.
+fn fit(canvas: HTMLCanvasElement) -> Camera {
+  ratio = min(window.device_pixel_ratio, finest_pixel_ratio)
+  width = (F64(canvas.client_width) * ratio).to_int_clamped(1, 8192)
+  height = (F64(canvas.client_height) * ratio).to_int_clamped(1, 8192)
+  if canvas.width != width or canvas.height != height {
+    canvas.width = width
+    canvas.height = height
+  }
+
+  Camera(F64(width), F64(height))
+}
