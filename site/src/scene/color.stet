@@ -38,7 +38,7 @@ const heat_stops: List<(F64, u32)> = [
 // What a heat camera would show.
 pub fn of_heat(temperature: F64) -> Color { ramp(heat_stops, temperature) }
 
-const water_stops: List<(F64, u32)> = [(15.0, 0x14508a), (70.0, 0x177a9a), (100.0, 0x1f8f96)]
+const water_stops: List<(F64, u32)> = [(15.0, 0x14508a), (70.0, 0x16729c), (100.0, 0x1c839b)]
 
 // Plain water, which glows where it's warmer than the pot's mean and darkens where it's cooler.
 pub fn of_water(temperature: F64, mean: F64) -> Color {

@@ -8,7 +8,7 @@ import ./paint { Pen }
 
 pub const wall = 12.0
 
-const enamel = "#17565c"
+const enamel = "#a82a22"
 const cut_steel = "#dfe6e6"
 const handle_length = 490.0
 
@@ -21,7 +21,7 @@ pub fn draw_far_wall(pen: Pen, lid: Lid) {
 
   mist = min(F64(lid.push) / F64(lid.weight()), 1.0) * 0.25
   colors = [color.white.css(opacity: mist * 1.6), color.white.css(opacity: mist * 0.3)]
-  pen.fill_style = paint.gradient(pen, vector(0.0, rim), vector(0.0, 0.0), [colors[0], colors[1]])
+  pen.fill_style = paint.gradient(pen, vector(0.0, rim), vector(0.0, 0.0), colors)
   pen.fill_rect(0, rim, width, -rim)
 }
 
@@ -68,7 +68,7 @@ pub fn draw_lid(pen: Pen, lid: Lid) {
   pen.move_to(-half + 10.0, -6.0)
   pen.bezier_curve_to(-half + 60.0, -50.0, half - 60.0, -50.0, half - 10.0, -6.0)
   pen.fill_style = paint.gradient(pen, vector(-half, 0.0), vector(half, 0.0), [
-    "#17565c", "#3fa0a0", "#26797e", "#17565c", "#0f3e44",
+    "#a82a22", "#f2684a", "#d6402d", "#a82a22", "#7c1c19",
   ])
   pen.fill()
   paint.slab(pen, -half, -8.0, 2.0 * half, 8.0, 4.0, cut_steel)

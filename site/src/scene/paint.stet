@@ -1,9 +1,13 @@
 // Plain shapes on a canvas.
 import browser
 import math { tau }
+import shading
 import ../pot/space { Vector }
 
 pub type Pen = CanvasRenderingContext2D
+
+// A number from 0 to 1 that looks random, and is always the same for a seed.
+pub fn scatter(seed: Int) -> F64 { F64(shading.random(seed)) }
 
 pub fn disc(pen: Pen, middle: Vector, radius: F64, color: Str) {
   oval(pen, middle, radius, radius, color)
@@ -54,7 +58,7 @@ pub fn stroke(pen: Pen, width: F64, color: Str) {
 }
 
 // A gradient whose colors are spaced evenly.
-pub fn gradient(pen: Pen, from: Vector, to: Vector, colors: [Str]) -> CanvasGradient {
+pub fn gradient(pen: Pen, from: Vector, to: Vector, colors: [Text]) -> CanvasGradient {
   blend = pen.create_linear_gradient(from.x, from.y, to.x, to.y)
   for i, color in colors { blend.add_color_stop(F64(i) / F64(colors.size - 1), color) }
   blend

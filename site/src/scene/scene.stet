@@ -4,6 +4,7 @@ import ../pot/pot { Pot }
 import ./camera { Camera }
 import ./contents
 import ./cookware
+import ./landscape
 import ./paint { Pen }
 import ./stove
 
@@ -14,7 +15,7 @@ pub fn draw(pen: Pen, swatch: OffscreenCanvas, camera: Camera, pot: Pot, time: F
   pen.line_cap = :round
   pen.line_join = :round
 
-  paint.slab(pen, camera.corner.x, camera.corner.y, camera.size.x, camera.size.y, 0.0, "#a9cfe6")
+  landscape.draw(pen, camera, F64(pot.altitude), time)
   stove.draw_trivet(pen)
   stove.draw_burner(pen, pot.burner, time)
   cookware.draw_far_wall(pen, pot.lid)

@@ -38,7 +38,7 @@ fn draw_canister(pen: Pen) {
   pen.begin_path()
   pen.round_rect(-50, 26, 100, foot - 26.0, [30.0, 30.0, 5.0, 5.0])
   pen.fill_style = paint.gradient(pen, vector(-50.0, 0.0), vector(50.0, 0.0), [
-    "#b3301f", "#f0603c", "#d4402a", "#8f2216",
+    "#1f4e79", "#3f86bd", "#2a669b", "#173a5c",
   ])
   pen.fill()
   paint.slab(pen, -52.0, foot - 6.0, 104.0, 7.0, 3.0, "#c4ccd0")
