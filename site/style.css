@@ -1,7 +1,87 @@
 @import "stet/look";
 
-@palette { color: #d4502a; gray: warm }
+@palette { color: #c9432a; gray: warm }
 
-.camp { display: grid; grid-template-columns: minmax(0, 1fr) 23rem }
-.stage { position: relative; height: 100dvh }
-.stage canvas { display: block; width: 100%; height: 100% }
+:root {
+  --font-heading: "Iowan Old Style", "Palatino Linotype", Palatino, Georgia, "Liberation Serif", serif;
+  --radius: 10px;
+  --glass: rgb(14 24 48 / 0.74);
+}
+
+/* The picture and its controls fill the first screen. */
+.camp { display: grid; grid-template-columns: minmax(0, 1fr) 23rem; min-height: 100dvh }
+.stage { position: sticky; top: 0; height: 100dvh; overflow: hidden; background: #62b4e4; container-type: size }
+.stage canvas { display: block; width: 100%; height: 100%; touch-action: none }
+.stage .over-pot { cursor: grab }
+.stage .over-stove { cursor: ew-resize }
+.stage .holding { cursor: grabbing }
+
+.masthead {
+  position: absolute;
+  inset: 1.1rem 1.25rem auto;
+  display: flex;
+  justify-content: space-between;
+  align-items: start;
+  gap: 1rem;
+  color: #fff;
+  pointer-events: none;
+}
+.masthead hgroup { text-shadow: 0 1px 2px rgb(10 30 70 / 0.55), 0 0 14px rgb(10 30 70 / 0.4) }
+.masthead h1 { margin: 0; font-size: clamp(1.05rem, 3.9cqw, 2.4rem); line-height: 1.1; color: inherit }
+.masthead p { margin: 0.3rem 0 0; font-size: 0.95rem; color: inherit }
+
+.readings { display: flex; gap: 1.2rem; margin: 0; padding: 0.55rem 1rem; border-radius: 14px; background: var(--glass) }
+.readings dt { font-size: 0.75rem; color: #cfdaf0 }
+.readings dd { margin: 0; min-width: 4.1em; font-size: 1.35rem; font-weight: 650; font-variant-numeric: tabular-nums; white-space: nowrap }
+#boils { color: #ffc48a }
+
+.controls { display: flex; flex-direction: column; padding: 0.25rem 1.4rem; border-left: 1px solid var(--border) }
+.control { display: grid; gap: 0.55rem; padding-block: 0.95rem }
+.control + .control { border-top: 1px solid var(--border) }
+.control h2 { display: flex; justify-content: space-between; align-items: baseline; margin: 0; font-size: 1.2rem }
+.control h2 label { font: inherit }
+.control h2 span { font: 600 0.95rem var(--font-sans); font-variant-numeric: tabular-nums; color: var(--primary-text) }
+.control .inline { display: grid; grid-template-columns: 4.2rem 1fr; align-items: center }
+.control .inline input { grid-area: 1 / 2 }
+.control input { width: 100%; margin: 0 }
+.buttons { display: grid; grid-template-columns: 1fr 1fr; gap: 0.5rem }
+
+.trail { position: relative; height: 8.5rem; margin: 0.2rem 0.5rem 0 }
+.trail svg { display: block; width: 100%; height: 100% }
+.trail .far { fill: var(--muted) }
+.trail polyline { fill: none; stroke: var(--muted-foreground); stroke-width: 1.5; vector-effect: non-scaling-stroke }
+.trail button {
+  position: absolute;
+  width: auto;
+  padding: 0.2rem 0.55rem;
+  border: 1px solid var(--border);
+  border-radius: 1rem;
+  background: var(--card);
+  font-size: 0.78rem;
+  white-space: nowrap;
+}
+.trail .camp-seashore { translate: 0.8rem -0.75rem }
+.trail .camp-kathmandu { translate: -60% -2.1rem }
+.trail .camp-namche { translate: -0.6rem 0.55rem }
+.trail .camp-base_camp { translate: -0.4rem 0.55rem }
+.trail .camp-top { translate: calc(-100% - 1.1rem) -0.7rem }
+.trail button:hover { border-color: var(--primary) }
+.trail button[aria-pressed="true"] { border-color: var(--primary); background: var(--primary); color: var(--primary-foreground) }
+.waypoint { position: absolute; width: 7px; height: 7px; translate: -50% -50%; border-radius: 50%; background: var(--foreground) }
+.porter { width: 15px; height: 15px; border: 2px solid #fff; background: var(--primary); box-shadow: 0 1px 4px rgb(0 0 0 / 0.4) }
+
+/* On a phone the picture stays at the top, and the controls scroll under it. */
+@media (max-width: 760px) and (orientation: portrait) {
+  .camp { display: block }
+  .stage { z-index: 1; height: min(56dvh, 125vw) }
+  .controls { border: 0 }
+}
+
+@container (max-width: 640px) or (max-height: 520px) {
+  .masthead { inset: 0.6rem 0.7rem auto }
+  .masthead h1 { font-size: 1.15rem }
+  .masthead p { font-size: 0.72rem }
+  .readings { gap: 0.5rem; padding: 0.3rem 0.6rem }
+  .readings dt { font-size: 0.65rem }
+  .readings dd { font-size: 0.92rem }
+}

@@ -1,25 +1,53 @@
-import test_tabs { css, open_tab, wait }
+import test_tabs { css, wait }
+import ./helpers { color_at, number_in, open_camp, text_of }
 
-test "the boiling point follows the altitude" with test_tabs {
-  tab = open_tab("/")
-  tab.type("Altitude", "5364")
-  expect tab.is_visible("Water boils at 81.9 °C.")
+with test_tabs
+
+test "the pot is carried up, and the boiling point falls as it goes" {
+  tab = open_camp()
+  expect text_of(tab, "#height") == "0 m" and text_of(tab, "#boils") == "100.0 °C"
+
+  tab.click("Base Camp")
+  wait(600ms)
+  expect 85.0 < number_in(tab, "#boils") < 99.0
+  wait(2s)
+  expect text_of(tab, "#height") == "5,364 m" and text_of(tab, "#boils") == "81.9 °C"
+  expect tab.value("Altitude") == "5364"
+
+  tab.type("Altitude", "2970")
+  wait(1s)
+  expect text_of(tab, "#height") == "2,970 m" and text_of(tab, "#boils") == "90.0 °C"
+  expect tab.count(css(".trail [aria-pressed=true]")) == 0
 }
 
-test "the ground is sand by the sea, grass at Namche and snow on top" with test_tabs {
-  tab = open_tab("/")
-  tab.set_frame_rate(4)
-  wait(500ms)
-  sand = tab.color_at(css("canvas"), 20.0, 700.0)
+test "the ground is sand by the sea, grass at Namche and snow on top" {
+  tab = open_camp()
+  sand = color_at(tab, -200.0, 360.0)
   expect sand.r > sand.g > sand.b
 
-  tab.type("Altitude", "3440")
-  wait(3s)
-  grass = tab.color_at(css("canvas"), 20.0, 700.0)
+  tab.click("Namche")
+  wait(2s)
+  grass = color_at(tab, -150.0, 380.0)
   expect grass.g > grass.r > grass.b
 
-  tab.type("Altitude", "8849")
-  wait(3s)
-  snow = tab.color_at(css("canvas"), 20.0, 700.0)
+  tab.click("Summit")
+  wait(2s)
+  snow = color_at(tab, -200.0, 360.0)
   expect snow.b > snow.r > 200
+}
+
+test "the flame heats the water, and a splash or no flame cools it" {
+  tab = open_camp()
+  at_first = number_in(tab, "#water")
+  wait(2s)
+  heated = number_in(tab, "#water")
+  expect 3.0 < heated - at_first < 5.0
+
+  tab.type("Flame", "0")
+  wait(2s)
+  cooled = number_in(tab, "#water")
+  expect text_of(tab, "#flame") == "Off" and heated - 1.0 < cooled < heated
+
+  tab.click("Cold splash")
+  expect 3.0 < cooled - number_in(tab, "#water") < 6.0
 }

@@ -1,5 +1,7 @@
 // The page's state: the pot, and what the cook is doing to it.
-import ./pot/burner { Burner }
+import ./hands
+import ./pot/burner { Burner, Percent }
+import ./pot/lid { Stones }
 import ./pot/mountain { Altitude }
 import ./pot/pot { Pot }
 import ./pot/space
@@ -11,7 +13,11 @@ const head_start = 2 * space.ticks_a_second
 // A hidden tab gets no frames. When it's back, the pot goes on from where it was.
 const longest_frame = 0.25
 
+// The meters that the pot is carried in a tick.
+const stride = 50
+
 pub var pot = warmed_pot()
+pub var destination: Altitude = 0
 
 // The time that has passed and hasn't yet made up a whole tick.
 var spare_seconds = 0.0
@@ -23,12 +29,21 @@ fn warmed_pot() -> Pot {
   warmed
 }
 
-pub fn carry_to(altitude: Altitude) { @pot.carry_to(altitude) }
+pub fn head_for(altitude: Altitude) { @destination = altitude }
+
+pub fn set_flame(flame: Percent) { @pot.set_burner(Burner { ..@pot.burner, flame }) }
+
+pub fn move_burner(place: Percent) { @pot.set_burner(Burner { ..@pot.burner, place }) }
+
+pub fn set_stones(stones: Stones) { @pot.set_stones(stones) }
+
+pub fn splash() { @pot.splash() }
 
 pub fn pass_time(seconds: F64) {
   @spare_seconds += min(seconds, longest_frame)
   while @spare_seconds >= space.tick {
     @spare_seconds -= space.tick
-    _ = @pot.advance(none)
+    @pot.carry_to(mountain.walk(@pot.altitude, @destination, stride))
+    _ = @pot.advance(hands.next_spoon_goal())
   }
 }

@@ -1,19 +1,36 @@
 // The canvas, and the loop that keeps it moving.
 import browser
-import ./cook
-import ./pot/field
-import ./scene/camera { Camera }
-import ./scene/scene
+import ../cook
+import ../hands { Zone }
+import ../pot/field
+import ../pot/space { Vector }
+import ../scene/camera { Camera }
+import ../scene/scene
 
 // More pixels than this to each of the page's cost time, and add little.
 const finest_pixel_ratio = 2.0
 
 pub view Stage() {
+  var hovered = Zone.scenery
+
   <canvas
+    class="over-{@hovered.name}"
+    class.holding={hands.is_holding}
     role="img"
     aria-label="A cutaway pot on a burner"
     on.mount={await animate(element)}
+    on.pointerdown={if event.button == 0 { hands.grab(event.id, point_of(event)) }}
+    on.pointermove={
+      @hovered = hands.zone_at(point_of(event))
+      hands.drag(event.id, point_of(event))
+    }
+    on.pointerup={hands.let_go(event.id)}
+    on.pointercancel={hands.let_go(event.id)}
   ></canvas>
+}
+
+fn point_of(event: PointerEvent) -> Vector {
+  Camera(event.width, event.height).point_at(event.x, event.y)
 }
 
 fn animate(canvas: HTMLCanvasElement) {

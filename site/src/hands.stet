@@ -1,0 +1,83 @@
+// What the cook's hands are holding. One pointer can stir while another slides the burner.
+import math { tau }
+import ./cook
+import ./pot/burner
+import ./pot/space { Vector, vector }
+import ./scene/stove
+
+const ticks_a_turn = 66
+const turns_a_stir = 3
+
+pub type Zone = pot | stove | scenery
+
+data SpoonHand { pointer: Int, point: Vector }
+
+// `offset` is how far the burner's middle is from the pointer, so that it doesn't jump when
+// grabbed.
+data BurnerHand { pointer: Int, offset: F64 }
+
+var spoon_hand: SpoonHand? = none
+var burner_hand: BurnerHand? = none
+
+// The ticks that are left of a stir that was asked for by the button.
+var stir_left = 0
+
+pub live is_holding = @spoon_hand is not none or @burner_hand is not none
+
+pub fn zone_at(point: Vector) -> Zone {
+  if not (-30.0 <= point.x <= space.width + 30.0) { return :scenery }
+  if space.rim <= point.y <= space.depth + 12.0 { return :pot }
+  if space.depth < point.y <= stove.ground + 16.0 { :stove } else { :scenery }
+}
+
+pub fn grab(pointer: Int, point: Vector) {
+  match zone_at(point) {
+    :pot => {
+      @spoon_hand = SpoonHand { pointer, point }
+      @stir_left = 0
+    }
+    :stove => {
+      offset = cook.pot.burner.x() - point.x
+      @burner_hand = BurnerHand {
+        pointer,
+        offset: if offset.abs() <= burner.reach { offset } else { 0.0 },
+      }
+
+      drag(pointer, point)
+    }
+    :scenery => {}
+  }
+}
+
+pub fn drag(pointer: Int, point: Vector) {
+  if @spoon_hand?.pointer == pointer { @spoon_hand = SpoonHand { pointer, point } }
+  if @burner_hand is some(hand) and hand.pointer == pointer {
+    cook.move_burner(burner.place_at(point.x + hand.offset))
+  }
+}
+
+pub fn let_go(pointer: Int) {
+  if @spoon_hand?.pointer == pointer { @spoon_hand = none }
+  if @burner_hand?.pointer == pointer { @burner_hand = none }
+}
+
+// A button that's let go in another window is never reported.
+task let_go_on_leaving {
+  loop {
+    await Window.wait_for(["blur"])
+    @spoon_hand = none
+    @burner_hand = none
+  }
+}
+
+pub fn stir() { @stir_left = turns_a_stir * ticks_a_turn }
+
+// Where the spoon should head for in the coming tick, if anyone is stirring.
+pub fn next_spoon_goal() -> Vector? {
+  if @spoon_hand is some(hand) { return hand.point }
+  if @stir_left == 0 { return none }
+
+  @stir_left -= 1
+  angle = -tau * F64(@stir_left) / F64(ticks_a_turn)
+  vector(space.width / 2.0 + 150.0 * angle.cos(), space.depth / 2.0 + 78.0 * angle.sin())
+}

@@ -1,0 +1,84 @@
+import test_tabs { BrowserTab, wait }
+import ./helpers { canvas, color_at, open_camp, pixel, point_at }
+
+with test_tabs
+
+// The hollow of the spoon's bowl is #9a6637.
+fn spoon_is_at(tab: BrowserTab, x: F64, y: F64) -> Bool {
+  color_at(tab, x, y) is test_tabs.TestColor { r: 154, g: 102, b: 55, .. }
+}
+
+fn spoon_is_resting(tab: BrowserTab) -> Bool { spoon_is_at(tab, 408.0, 206.0) }
+
+test "the spoon follows a drag, stays in the water, and goes back when it's let go" {
+  tab = open_camp()
+  point_at(tab, 100.0, 100.0)
+  wait(1s)
+  expect spoon_is_resting(tab)
+
+  tab.pointer_down()
+  wait(1s)
+  expect spoon_is_at(tab, 100.0, 100.0) and not spoon_is_resting(tab)
+
+  point_at(tab, -150.0, 340.0)
+  wait(1s)
+  expect spoon_is_at(tab, 22.0, 218.0) and tab.value("Position") == "40"
+
+  tab.pointer_up()
+  wait(2s)
+  expect spoon_is_resting(tab)
+}
+
+test "the Stir button goes round for a few seconds" {
+  tab = open_camp()
+  tab.click("Stir")
+  wait(600ms)
+  expect not spoon_is_resting(tab)
+  wait(5s)
+  expect spoon_is_resting(tab)
+}
+
+test "the burner slides without jumping, stops at the pot's edge, and is drawn where it is" {
+  tab = open_camp()
+  point_at(tab, 220.0, 350.0)
+  tab.pointer_down()
+  expect tab.value("Position") == "40"
+  point_at(tab, 304.0, 350.0)
+  expect tab.value("Position") == "65"
+  point_at(tab, 640.0, 100.0)
+  tab.pointer_up()
+  point_at(tab, 100.0, 350.0)
+  expect tab.value("Position") == "100"
+
+  wait(400ms)
+  (canister, sand) = (color_at(tab, 392.0, 372.0), color_at(tab, 190.0, 364.0))
+  expect canister.b > canister.r and sand.r > sand.b
+}
+
+test "a press beside the burner brings it there, and one on the scenery does nothing" {
+  tab = open_camp()
+  point_at(tab, 600.0, 340.0)
+  tab.pointer_down()
+  point_at(tab, 100.0, 340.0)
+  tab.pointer_up()
+  expect tab.value("Position") == "40"
+
+  point_at(tab, 56.0, 340.0)
+  tab.pointer_down()
+  expect tab.value("Position") == "0"
+}
+
+test "one finger stirs while another slides the burner, until a call interrupts them" {
+  tab = open_camp()
+  (water, stove, further) = (pixel(100.0, 100.0), pixel(190.4, 350.0), pixel(392.0, 350.0))
+  tab.finger_down(canvas, water.0, water.1)
+  tab.finger_down(canvas, stove.0, stove.1, finger: 2)
+  tab.finger_move(canvas, further.0, further.1, finger: 2)
+  tab.finger_up(finger: 2)
+  wait(1s)
+  expect spoon_is_at(tab, 100.0, 100.0) and tab.value("Position") == "100"
+
+  tab.cancel_touch()
+  wait(2s)
+  expect spoon_is_resting(tab)
+}

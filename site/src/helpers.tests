@@ -1,0 +1,37 @@
+// What the page tests share.
+import test_tabs { BrowserTab, TestColor, css, open_blank_tab, wait }
+
+pub const canvas = css("canvas")
+
+// Opens the page at a few frames a second, which is quicker to test and cooks just the same.
+pub fn open_camp() -> BrowserTab {
+  tab = open_blank_tab()
+  tab.set_frame_rate(5)
+  tab.visit("/")
+  wait(400ms)
+  tab
+}
+
+pub fn text_of(tab: BrowserTab, selector: Str) -> Text { tab.texts(css(selector)).join(" | ") }
+
+// The number that a figure such as "81.9 °C" or "45%" begins with.
+pub fn number_in(tab: BrowserTab, selector: Str) -> F64 {
+  text = text_of(tab, selector).replace("%", " ")
+  text.cut(' ').0.to_float() else panic("{selector} reads {text}")
+}
+
+// The canvas is 912 by 800 pixels. It shows 780 of the pot's units from top to bottom, with
+// (224, 72) in the middle.
+pub fn pixel(x: F64, y: F64) -> (F64, F64) {
+  (456.0 + (x - 224.0) * 800.0 / 780.0, 400.0 + (y - 72.0) * 800.0 / 780.0)
+}
+
+pub fn color_at(tab: BrowserTab, x: F64, y: F64) -> TestColor {
+  (across, down) = pixel(x, y)
+  tab.color_at(canvas, across, down)
+}
+
+pub fn point_at(tab: BrowserTab, x: F64, y: F64) {
+  (across, down) = pixel(x, y)
+  tab.point_at(canvas, across, down)
+}
