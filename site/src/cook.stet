@@ -5,6 +5,8 @@ import ./pot/lid { Stones }
 import ./pot/mountain { Altitude }
 import ./pot/pot { Pot }
 import ./pot/space
+import ./pot/spoon
+import ./scene/effects { Effects }
 
 // The page opens on a pot that's well on its way, so there's no wait for the rolls.
 const opening_heat = 72.0
@@ -17,6 +19,7 @@ const longest_frame = 0.25
 const stride = 50
 
 pub var pot = warmed_pot()
+pub var effects = Effects()
 pub var destination: Altitude = 0
 
 // The time that has passed and hasn't yet made up a whole tick.
@@ -37,13 +40,17 @@ pub fn move_burner(place: Percent) { @pot.set_burner(Burner { ..@pot.burner, pla
 
 pub fn set_stones(stones: Stones) { @pot.set_stones(stones) }
 
-pub fn splash() { @pot.splash() }
+pub fn splash() {
+  @pot.splash()
+  @effects.show_splash(spoon.slot.x)
+}
 
 pub fn pass_time(seconds: F64) {
   @spare_seconds += min(seconds, longest_frame)
   while @spare_seconds >= space.tick {
     @spare_seconds -= space.tick
     @pot.carry_to(mountain.walk(@pot.altitude, @destination, stride))
-    _ = @pot.advance(hands.next_spoon_goal())
+    events = @pot.advance(hands.next_spoon_goal())
+    @effects.advance(@pot, events)
   }
 }

@@ -105,7 +105,7 @@ pub fn Pot.advance(edit self, hand: Vector?) -> Events {
   @water.advance(@flow, @burner, mountain.boiling_point(@altitude))
 
   pops = advance_bubbles(edit @bubbles, @water, @flow, @altitude, edit @rng)
-  catch_steam(edit @lid, pops)
+  catch_steam(edit @lid, pops, edit @rng)
   has_clanked = @lid.advance()
   advance_noodles(edit @noodles, @water, @flow)
   Events { pops, has_clanked }
@@ -130,14 +130,16 @@ fn advance_bubbles(
   pops
 }
 
-// A bubble that collapses on the way up gives the lid nothing.
-fn catch_steam(edit lid: Lid, pops: [Pop]) {
+// A bubble that collapses on the way up gives the lid nothing. One that bursts is likelier to push
+// on the side that it's nearer to.
+fn catch_steam(edit lid: Lid, pops: [Pop], edit rng: Rng) {
   claim lid.left == old lid.left and lid.right == old lid.right
 
   for pop in pops {
     if pop.ending == :collapsed { continue }
     steam = (steam_in_a_bubble * pop.radius * pop.radius).to_int_clamped(0, 1_000_000)
-    lid.catch_steam(u32(steam), if pop.position.x < space.width / 2.0 { :left } else { :right })
+    is_on_the_right = rng.float() * space.width < pop.position.x
+    lid.catch_steam(u32(steam), if is_on_the_right { :right } else { :left })
   }
 }
 

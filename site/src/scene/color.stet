@@ -40,12 +40,16 @@ pub fn of_heat(temperature: F64) -> Color { ramp(heat_stops, temperature) }
 
 const water_stops: List<(F64, u32)> = [(15.0, 0x14508a), (70.0, 0x16729c), (100.0, 0x1c839b)]
 
+const warm_stops: List<(F64, u32)> = [
+  (4.0, 0x45b4c8), (8.0, 0xf0d9ae), (13.0, 0xffa24a), (24.0, 0xff6a2b),
+]
+
 // Plain water, which glows where it's warmer than the pot's mean and darkens where it's cooler.
 pub fn of_water(temperature: F64, mean: F64) -> Color {
   plain = ramp(water_stops, mean)
   excess = temperature - mean
   if excess < 0.0 { return plain.mix(hex(0x0b2a66), excess / (excess - 9.0)) }
-  plain.mix(hex(0xffa54d), excess / (excess + 5.0))
+  plain.mix(ramp(warm_stops, excess), min(excess / 4.0, 1.0) * 0.85)
 }
 
 const noodle_stops: List<(F64, u32)> = [

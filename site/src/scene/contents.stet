@@ -4,7 +4,7 @@ import ../pot/bubble { Bubble }
 import ../pot/field
 import ../pot/noodle { Noodle }
 import ../pot/softness
-import ../pot/space { vector }
+import ../pot/space { Vector, vector }
 import ../pot/water { Water }
 import ./color
 import ./paint { Pen }
@@ -13,12 +13,20 @@ import ./paint { Pen }
 const shade_step = 0.08
 
 // Paints a pixel for each of the water's nodes on `swatch`, and stretches that over the pot.
-pub fn draw_water(pen: Pen, swatch: OffscreenCanvas, water: Water) {
+pub fn draw_water(pen: Pen, swatch: OffscreenCanvas, water: Water, surface: [Vector]) {
   swatch_pen = swatch.get_context("2d") else return
   swatch_pen.put_image_data(ImageData(heat_pixels(water), field.columns, field.rows), 0, 0)
 
-  half = field.spacing / 2.0
-  pen.draw_image(swatch, -half, -half, space.width + field.spacing, space.depth + field.spacing)
+  pen.save()
+  paint.trace_path(pen, surface + [vector(space.width, space.depth), vector(0.0, space.depth)])
+  pen.clip()
+
+  // The top row is drawn once more by itself, to fill the crests of the waves.
+  (half, width) = (field.spacing / 2.0, space.width + field.spacing)
+  pen.draw_image(swatch, 0, 0, field.columns, 1, -half, -20, width, 20)
+  pen.draw_image(swatch, -half, -half, width, space.depth + field.spacing)
+  pen.restore()
+  paint.line(pen, surface, 2.5, "#d6f4ffcc")
 }
 
 fn heat_pixels(water: Water) -> List<u8> {

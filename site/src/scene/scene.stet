@@ -4,11 +4,20 @@ import ../pot/pot { Pot }
 import ./camera { Camera }
 import ./contents
 import ./cookware
+import ./effects { Effects }
 import ./landscape
 import ./paint { Pen }
 import ./stove
+import ./vapor
 
-pub fn draw(pen: Pen, swatch: OffscreenCanvas, camera: Camera, pot: Pot, time: F64) {
+pub fn draw(
+  pen: Pen,
+  swatch: OffscreenCanvas,
+  camera: Camera,
+  pot: Pot,
+  effects: Effects,
+  time: F64,
+) {
   pen.reset_transform()
   pen.scale(camera.zoom, camera.zoom)
   pen.translate(-camera.corner.x, -camera.corner.y)
@@ -19,14 +28,16 @@ pub fn draw(pen: Pen, swatch: OffscreenCanvas, camera: Camera, pot: Pot, time: F
   stove.draw_trivet(pen)
   stove.draw_burner(pen, pot.burner, time)
   cookware.draw_far_wall(pen, pot.lid)
-  draw_inside(pen, swatch, pot)
+  draw_inside(pen, swatch, pot, effects)
   cookware.draw_shell(pen)
   cookware.draw_spoon(pen, pot.spoon)
   cookware.draw_lid(pen, pot.lid)
+  for particle in effects.particles { vapor.draw_particle(pen, particle) }
 }
 
-fn draw_inside(pen: Pen, swatch: OffscreenCanvas, pot: Pot) {
-  contents.draw_water(pen, swatch, pot.water)
+fn draw_inside(pen: Pen, swatch: OffscreenCanvas, pot: Pot, effects: Effects) {
+  contents.draw_water(pen, swatch, pot.water, effects.surface())
+  for streak in effects.streaks { vapor.draw_streak(pen, streak, pot.flow) }
   for noodle in pot.noodles { contents.draw_noodle(pen, noodle) }
   for bubble in pot.bubbles { contents.draw_bubble(pen, bubble) }
 }

@@ -41,7 +41,7 @@ fn animate(canvas: HTMLCanvasElement) {
     now = await Window.next_frame()
     cook.pass_time((now - last_frame) / 1000.0)
     last_frame = now
-    scene.draw(pen, swatch, fit(canvas), cook.pot, now / 1000.0)
+    scene.draw(pen, swatch, fit(canvas), cook.pot, cook.effects, now / 1000.0)
   }
 }
 
