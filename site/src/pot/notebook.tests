@@ -1,0 +1,16 @@
+fn bowl(doneness: tasting.Doneness, lowest: Altitude, highest: Altitude) -> Bowl {
+  Bowl {
+    texture: Texture { mean: doneness, firmest: doneness },
+    journey: Journey { lowest, highest, ticks: 1 },
+  }
+}
+
+test "a stamp takes al dente noodles, goes to the lowest camp, and outlasts its bowl" {
+  var notebook = Notebook {}
+  notebook.record(bowl(60, 0, 0))
+  notebook.record(bowl(100, 3500, 8849))
+  notebook.record(bowl(100, 3440, 3440))
+  for _ in 0..12 { notebook.record(bowl(200, 8849, 8849)) }
+  expect notebook.stamps == [3440]
+  expect notebook.bowls == List.filled(12, bowl(200, 8849, 8849))
+}

@@ -1,0 +1,44 @@
+// What the cook makes of a batch of noodles.
+import json { Json }
+import ./noodle { Noodle }
+import ./softness
+
+// In percent of the way to al dente.
+pub type Doneness = Int where 0 <= it <= 200
+
+pub const least_al_dente = 90
+pub const most_al_dente = 120
+
+// A batch with any segment that's firmer than this isn't al dente, whatever the rest is like.
+const firmest_allowed = 70
+
+pub data Texture { mean: Doneness, firmest: Doneness }
+pub Texture is Json
+
+pub table Verdict | title: Str | remark: Str {
+  crunchy         | "Crunchy"  | "You could pitch a tent with these."
+  chalky          | "Chalky"   | "They bend, but there's still a white core."
+  patchy          | "Patchy"   | "The tips that stood out of the water are still firm."
+  al_dente        | "Al dente" | "Springy all the way through."
+  soft            | "Soft"     | "A little past their best."
+  mush            | "Mush"     | "Call it porridge."
+}
+
+// It's none if there are no noodles.
+pub fn texture_of(noodles: [Noodle]) -> Texture? {
+  segments = noodles.flat_map(noodle => noodle.softness)
+  firmest = try segments.min()
+  Texture { mean: percent(segments.sum() / segments.size), firmest: percent(firmest) }
+}
+
+fn percent(soft: softness.Softness) -> Doneness { soft * 100 / softness.al_dente }
+
+pub fn Texture.verdict(self) -> Verdict {
+  claim (result == :al_dente) == (90 <= @mean <= 120 and @firmest >= 70)
+
+  if @mean < 35 { return :crunchy }
+  if @mean < least_al_dente { return :chalky }
+  if @mean > 160 { return :mush }
+  if @mean > most_al_dente { return :soft }
+  if @firmest < firmest_allowed { :patchy } else { :al_dente }
+}

@@ -1,0 +1,25 @@
+import ./space { vector }
+import ./strand { Grain }
+import ./water { Water }
+
+// It lies level, at this depth, in water at 100 °C.
+fn cooked(y: F64, ticks: Int) -> Noodle {
+  var noodle = Noodle(vector(10.0, y), vector(1.0, 0.0), Grain { floor: 0.0, wave: 0.0 })
+  water = Water(100.0)
+  for _ in 0..ticks { noodle.cook(water) }
+  noodle
+}
+
+expect texture_of([]) is none
+expect texture_of([cooked(50.0, 1440)]) == Texture { mean: 100, firmest: 100 }
+expect texture_of([cooked(50.0, 2160), cooked(50.0, 720)]) == Texture { mean: 100, firmest: 50 }
+
+// The steam is as good as water at 78 °C, and (33 / 55)² is 0.36.
+expect texture_of([cooked(-50.0, 1440)]) == Texture { mean: 36, firmest: 36 }
+
+test "each verdict begins and ends where it should" {
+  means: List<Doneness> = [0, 34, 35, 89, 90, 120, 121, 160, 161, 200]
+  expect means.map(mean => Texture { mean, firmest: mean }.verdict().name).join(" ")
+    == "crunchy crunchy chalky chalky al_dente al_dente soft soft mush mush"
+  expect Texture { mean: 100, firmest: 69 }.verdict() == :patchy
+}
