@@ -2,6 +2,7 @@
 import ./flow { Flow }
 import ./softness { Softness, softened }
 import ./space { Vector }
+import ./spoon { Spoon }
 import ./strand { Grain, Joint }
 import ./water { Water }
 
@@ -45,8 +46,9 @@ pub fn Noodle.cook(edit self, water: Water) {
     List.filled_by(segments, i => softened(@softness[i], water.temperature_at(@middle_of(i))))
 }
 
-pub fn Noodle.drift(edit self, flow: Flow) {
+pub fn Noodle.drift(edit self, flow: Flow, spoon: Spoon) {
   claim @softness == old @softness
 
+  for edit joint in @joints { joint.velocity = spoon.swept(joint.position, joint.velocity) }
   strand.advance(edit @joints, @softness.map(softness.doneness), @grain, flow)
 }

@@ -8,7 +8,7 @@ fn leaning() -> Noodle {
 fn soak(edit noodle: Noodle, temperature: F64, seconds: Int) {
   (water, still) = (Water(temperature), Flow())
   for _ in 0..seconds * space.ticks_a_second {
-    noodle.drift(still)
+    noodle.drift(still, Spoon {})
     noodle.cook(water)
   }
 }
@@ -41,4 +41,15 @@ test "a soft noodle slumps to the floor at its full length, and cold water doesn
     gap = (noodle.joints[i + 1].position - noodle.joints[i].position).length()
     expect gap.is_near(strand.segment_length, 1.0)
   }
+}
+
+test "the spoon knocks a dry stick off the wall without breaking it" {
+  var noodle = leaning()
+  still = Flow()
+  for _ in 0..20 {
+    noodle.drift(still, Spoon { bowl: noodle.middle_of(12), velocity: vector(-500.0, 0.0) })
+  }
+
+  expect tip(noodle).x < 400.0
+  expect (tip(noodle) - noodle.joints[0].position).length() > length * 0.95
 }

@@ -107,7 +107,7 @@ pub fn Pot.advance(edit self, hand: Vector?) -> Events {
   pops = advance_bubbles(edit @bubbles, @water, @flow, @altitude, edit @rng)
   catch_steam(edit @lid, pops, edit @rng)
   has_clanked = @lid.advance()
-  advance_noodles(edit @noodles, @water, @flow)
+  advance_noodles(edit @noodles, @water, @flow, @spoon)
   Events { pops, has_clanked }
 }
 
@@ -143,11 +143,11 @@ fn catch_steam(edit lid: Lid, pops: [Pop], edit rng: Rng) {
   }
 }
 
-fn advance_noodles(edit noodles: [Noodle], water: Water, flow: Flow) {
+fn advance_noodles(edit noodles: [Noodle], water: Water, flow: Flow, spoon: Spoon) {
   claim every i in 0..noodles.size { noodle.aged_fairly(old noodles[i], noodles[i]) }
 
   for i in 0..noodles.size {
-    noodles[i].drift(flow)
+    noodles[i].drift(flow, spoon)
     noodles[i].cook(water)
   }
 }

@@ -6,6 +6,7 @@ pub const slot = vector(318.0, space.rim - 36.0)
 pub const resting_place = vector(408.0, 206.0)
 
 const bowl_radius = 22.0
+const sweep_radius = 32.0
 const top_speed = 900.0
 
 // The share of the difference between its speed and the spoon's that the water takes up in a tick.
@@ -24,11 +25,13 @@ const paddle = [
   vector(-8.0, -8.0),
 ]
 
-pub data Spoon { bowl: Vector = resting_place }
+// It only has a velocity while it's held.
+pub data Spoon { bowl: Vector = resting_place, velocity: Vector? = none }
 
 // Follows the cook's hand and stirs. With no hand on it, it slips back to rest and stirs nothing.
 pub fn Spoon.advance(edit self, hand: Vector?, edit flow: Flow) {
   goal = hand else {
+    @velocity = none
     @bowl = @bowl.mix(resting_place, 0.06)
     return
   }
@@ -36,7 +39,14 @@ pub fn Spoon.advance(edit self, hand: Vector?, edit flow: Flow) {
   reach = (space.in_water(goal, margin: bowl_radius) - @bowl) * 0.3
   step = reach.normalize_or_zero() * min(reach.length(), top_speed * tick)
   @bowl += step
+  @velocity = step / tick
   for offset in paddle {
     flow.push(@bowl + offset, (step / tick - flow.at(@bowl + offset)) * grip)
   }
+}
+
+// The velocity of something at `point`, once the spoon has swept it along.
+pub fn Spoon.swept(self, point: Vector, velocity: Vector) -> Vector {
+  own = @velocity else return velocity
+  if (point - @bowl).length() < sweep_radius { velocity.mix(own, 0.7) } else { velocity }
 }
