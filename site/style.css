@@ -46,6 +46,11 @@
 .control input { width: 100%; margin: 0 }
 .buttons { display: grid; grid-template-columns: 1fr 1fr; gap: 0.5rem }
 
+.gauge { position: relative; height: 1.35rem; border-radius: 6px; background: var(--muted); font-size: 0.7rem; line-height: 1.35rem }
+.gauge span { position: absolute; inset-block: 0; border-radius: 6px; white-space: nowrap }
+.doneness .level { background: light-dark(#f0c250, #8a6516) }
+.doneness .band { border-radius: 0; background: rgb(70 160 90 / 0.3); box-shadow: inset 0 0 0 1.5px #3d9152; text-align: center; font-size: 0.66rem }
+
 .trail { position: relative; height: 8.5rem; margin: 0.2rem 0.5rem 0 }
 .trail svg { display: block; width: 100%; height: 100% }
 .trail .far { fill: var(--muted) }
@@ -69,6 +74,28 @@
 .trail button[aria-pressed="true"] { border-color: var(--primary); background: var(--primary); color: var(--primary-foreground) }
 .waypoint { position: absolute; width: 7px; height: 7px; translate: -50% -50%; border-radius: 50%; background: var(--foreground) }
 .porter { width: 15px; height: 15px; border: 2px solid #fff; background: var(--primary); box-shadow: 0 1px 4px rgb(0 0 0 / 0.4) }
+
+.below { display: grid; grid-template-columns: repeat(auto-fit, minmax(min(28rem, 100%), 1fr)); gap: 2.5rem 3.5rem; max-width: 76rem; margin: auto; padding: 2.5rem 1.4rem 4rem }
+.below h2 { margin: 0 0 0.4rem; font-size: 1.5rem }
+.below ul { margin: 1.2rem 0 0; padding: 0; list-style: none }
+.below li { margin: 0 }
+
+.stamps { display: flex; flex-wrap: wrap; gap: 0.5rem }
+.stamps li { display: grid; place-content: center; width: 6.4rem; height: 6.4rem; border: 2px dashed var(--border); border-radius: 50%; color: var(--muted-foreground); font-size: 0.85rem; line-height: 1.3; text-align: center }
+.stamps small { color: inherit; font-size: 0.72rem }
+.stamps .earned, .stamp { border: 4px double var(--primary-text); color: var(--primary-text); rotate: -7deg }
+
+.bowl polyline { fill: none; stroke-linecap: round; stroke-linejoin: round }
+.bowls { display: grid; grid-template-columns: repeat(auto-fill, minmax(15rem, 1fr)); gap: 0.6rem 1rem }
+.bowls li { display: grid; grid-template-columns: 4rem 1fr; align-items: center; gap: 0.7rem }
+.bowls small { display: block; color: var(--muted-foreground) }
+
+.tasting { width: 24rem; text-align: center }
+.tasting .bowl { width: 13rem; margin: auto }
+.tasting h2 { margin: 0.4rem 0 0; font-size: 2rem }
+.tasting p { margin: 0.4rem 0 0 }
+.tasting .stamp { width: fit-content; margin: 1rem auto; padding: 0.25rem 0.9rem; border-radius: 8px; font-weight: 700; rotate: -3deg }
+.tasting footer { display: flex; justify-content: center; gap: 0.5rem; margin-top: 1.2rem }
 
 /* On a phone the picture stays at the top, and the controls scroll under it. */
 @media (max-width: 760px) and (orientation: portrait) {

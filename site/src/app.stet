@@ -1,6 +1,9 @@
 // A camp cook's pot, cut open, on its way up a mountain.
+import ./meals
+import ./views/bowl { Tasting }
 import ./views/controls { Controls }
 import ./views/overlay { Overlay }
+import ./views/pages { NotebookPages }
 import ./views/stage { Stage }
 
 view Page() {
@@ -12,5 +15,7 @@ view Page() {
       </div>
       <Controls/>
     </div>
+    <div class="below"><NotebookPages/></div>
+    if meals.served is some(bowl) { <Tasting bowl={bowl}/> }
   </main>
 }

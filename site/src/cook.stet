@@ -3,9 +3,12 @@ import ./hands
 import ./pot/burner { Burner, Percent }
 import ./pot/lid { Stones }
 import ./pot/mountain { Altitude }
+import ./pot/notebook { Bowl, Journey }
 import ./pot/pot { Pot }
 import ./pot/space
 import ./pot/spoon
+import ./pot/tasting
+import ./pot/water
 import ./scene/effects { Effects }
 
 // The page opens on a pot that's well on its way, so there's no wait for the rolls.
@@ -21,6 +24,9 @@ const stride = 50
 pub var pot = warmed_pot()
 pub var effects = Effects()
 pub var destination: Altitude = 0
+pub var journey = Journey(0)
+
+pub live texture = tasting.texture_of(@pot.noodles)
 
 // The time that has passed and hasn't yet made up a whole tick.
 var spare_seconds = 0.0
@@ -45,12 +51,32 @@ pub fn splash() {
   @effects.show_splash(spoon.slot.x)
 }
 
+pub fn add_noodles() {
+  if @texture is not none { return }
+  @pot.add_noodles()
+  @journey = Journey(@pot.altitude)
+}
+
+pub fn take_bowl() -> Bowl? {
+  Bowl { texture: try tasting.texture_of(@pot.take_noodles()), journey: @journey }
+}
+
+// Starts again with cold water and dry noodles. The burner and the stones stay as they were.
+pub fn set_up_at(altitude: Altitude) {
+  stones = @pot.lid.stones
+  @pot = Pot(altitude, @pot.burner, water.cold, Random.below(1_000_000))
+  @pot.set_stones(stones)
+  @destination = altitude
+  add_noodles()
+}
+
 pub fn pass_time(seconds: F64) {
   @spare_seconds += min(seconds, longest_frame)
   while @spare_seconds >= space.tick {
     @spare_seconds -= space.tick
     @pot.carry_to(mountain.walk(@pot.altitude, @destination, stride))
     events = @pot.advance(hands.next_spoon_goal())
+    @journey.pass_tick(@pot.altitude)
     @effects.advance(@pot, events)
   }
 }

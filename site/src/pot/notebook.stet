@@ -6,7 +6,7 @@ import ./tasting { Texture }
 const most_bowls = 12
 
 // Where a batch has been since it went in, and for how many ticks.
-pub data Journey { lowest: Altitude, highest: Altitude, ticks: Int }
+pub data Journey { lowest: Altitude, highest: Altitude, ticks: Size }
 pub Journey is Json
 
 pub fn Journey.new(altitude: Altitude) -> Journey {

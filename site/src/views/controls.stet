@@ -2,18 +2,16 @@
 import icons { Icon }
 import ../cook
 import ../hands
+import ../meals
+import ../pot/tasting { least_al_dente, most_al_dente }
+import ../pot/watch
 import ./trail { Trail }
 
 pub view Controls() {
   <div class="controls">
     <Trail/>
     <BurnerControls/>
-    <section class="control" aria-label="The noodles">
-      <div class="buttons">
-        <button on.click={hands.stir()}><Icon name={icons.rotate_cw}/>"Stir"</button>
-        <button on.click={cook.splash()}><Icon name={icons.droplets}/>"Cold splash"</button>
-      </div>
-    </section>
+    <NoodleControls/>
   </div>
 }
 
@@ -42,4 +40,44 @@ view BurnerControls() {
       />
     </label>
   </section>
+}
+
+view NoodleControls() {
+  <section class="control" aria-label="The noodles">
+    <h2>
+      "Noodles"
+      <span id="noodles">
+        if cook.texture is some(texture) {
+          "{texture.verdict().title}, {texture.mean}% at {watch.shown(watch.seconds(cook.journey.ticks))}"
+        } else {
+          "None in the pot"
+        }
+      </span>
+    </h2>
+    <Doneness/>
+    <div class="buttons">
+      <button on.click={hands.stir()}><Icon name={icons.rotate_cw}/>"Stir"</button>
+      <button on.click={cook.splash()}><Icon name={icons.droplets}/>"Cold splash"</button>
+      <button disabled={cook.texture is not none} on.click={cook.add_noodles()}>
+        <Icon name={icons.wheat}/>"Add noodles"
+      </button>
+      <button class="primary" disabled={cook.texture is none} on.click={meals.serve()}>
+        <Icon name={icons.soup}/>"Serve"
+      </button>
+    </div>
+  </section>
+}
+
+// The gauge runs from 0 to 200 percent. The words above it say the same.
+view Doneness() {
+  <div class="gauge doneness" aria-hidden="true">
+    <span class="level" style.width="{F64(cook.texture?.mean else 0) / 2.0}%"></span>
+    <span
+      class="band"
+      style.left="{least_al_dente / 2}%"
+      style.width="{(most_al_dente - least_al_dente) / 2}%"
+    >
+      "al dente"
+    </span>
+  </div>
 }

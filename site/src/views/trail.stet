@@ -1,5 +1,6 @@
 // The control for altitude: a slider, under a picture of the mountain whose camps can be picked.
 import ../cook
+import ../meals
 import ../pot/mountain { Altitude, Camp, summit }
 
 // The picture is 100 by 100. This is how far down it the skyline is, at some altitudes.
@@ -59,6 +60,7 @@ pub view Trail() {
           on.click={cook.head_for(camp.altitude)}
         >
           {camp.title}
+          if meals.book.has_stamp(camp) { <span aria-hidden="true">" ✓"</span> }
         </button>
       }
     </div>

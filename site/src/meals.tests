@@ -1,0 +1,69 @@
+import test_tabs { BrowserTab, becomes_true, css, open_blank_tab, role, wait }
+import ./helpers { open_camp, text_of }
+
+with test_tabs
+
+fn wait_until_al_dente(tab: BrowserTab) {
+  expect becomes_true(60s, () => text_of(tab, "#noodles").starts_with("Al dente"))
+}
+
+test "al dente noodles earn a stamp that outlasts a reload, and lead on to the next camp" {
+  set_time_limit(240s)
+
+  tab = open_camp()
+  expect tab.is_visible("Nothing has been served yet.")
+  tab.type("Flame", "100")
+  wait_until_al_dente(tab)
+  tab.click("Serve")
+  expect text_of(tab, "dialog h2, dialog .stamp") == "Al dente | Stamped: Seashore"
+
+  tab.click("Next: Kathmandu")
+  expect text_of(tab, "#height, #water, #boils") == "15.0 °C | 95.3 °C | 1,400 m"
+  expect text_of(tab, "#noodles") == "Crunchy, 0% at 0:00" and text_of(tab, "#flame") == "100%"
+
+  tab.reload()
+  expect text_of(tab, ".stamps .earned strong") == "Seashore"
+  expect tab.count(css(".bowls li")) == 1 and not tab.is_visible("Nothing has been served yet.")
+}
+
+test "a bowl that's served too soon earns nothing, and the pot takes one bundle at a time" {
+  tab = open_camp()
+  expect tab.is_disabled("Add noodles")
+  tab.click("Serve")
+  expect text_of(tab, "dialog h2") == "Crunchy" and tab.is_visible("Try again")
+  tab.press("escape")
+  expect tab.count(role(:dialog)) == 0 and tab.count(css(".earned")) == 0
+  expect text_of(tab, "#noodles") == "None in the pot" and tab.is_disabled("Serve")
+
+  // Three seconds are a minute on the cook's watch.
+  tab.click("Add noodles")
+  tab.click("Kathmandu")
+  wait(3s)
+  tab.click("Serve")
+  expect text_of(tab, ".bowls li:first-child small") == "1:00 between 0 and 1,400 m"
+  expect tab.count(css(".bowls li")) == 2
+}
+
+fn open_with_notebook(saved: Str) -> BrowserTab {
+  tab = open_blank_tab()
+  tab.set_frame_rate(2)
+  tab.store(:local, "notebook", saved)
+  tab.visit("/")
+  tab
+}
+
+test "a saved notebook reads back, and a full one has no next camp" {
+  tab = open_with_notebook(
+    `{"bowls": [{"texture": {"mean": 130, "firmest": 110}, "journey": {"lowest": 5364, "highest": 5364, "ticks": 3723}}], "stamps": [0, 1400, 3440, 5364, 8849]}`
+  )
+  expect text_of(tab, ".bowls li") == "Soft, 130% 20:41 at 5,364 m"
+  expect text_of(tab, ".stamps li:last-child") == "Summit boils at 70 °C ✓ Al dente"
+  tab.click("Serve")
+  expect tab.is_visible("You've cooked them just right at every camp.")
+  expect text_of(tab, "dialog button") == "Back to the pot"
+}
+
+test "a notebook that can't be read starts again" {
+  tab = open_with_notebook(`{"stamps": [-5]}`)
+  expect tab.is_visible("Nothing has been served yet.")
+}
