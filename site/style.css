@@ -8,6 +8,8 @@
   --glass: rgb(14 24 48 / 0.74);
 }
 
+h2 { font-family: var(--font-heading) }
+
 /* The picture and its controls fill the first screen. */
 .camp { display: grid; grid-template-columns: minmax(0, 1fr) 23rem; min-height: 100dvh }
 .stage { position: sticky; top: 0; height: 100dvh; overflow: hidden; background: #62b4e4; container-type: size }
@@ -15,6 +17,9 @@
 .stage .over-pot { cursor: grab }
 .stage .over-stove { cursor: ew-resize }
 .stage .holding { cursor: grabbing }
+
+/* This shades the top of the sky, so that the title can be read against a cloud. */
+.stage::before { content: ""; position: absolute; inset: 0 0 auto; height: 24%; background: linear-gradient(rgb(12 44 104 / 0.62), transparent); pointer-events: none }
 
 .masthead {
   position: absolute;
@@ -35,19 +40,27 @@
 .readings dd { margin: 0; min-width: 4.1em; font-size: 1.35rem; font-weight: 650; font-variant-numeric: tabular-nums; white-space: nowrap }
 #boils { color: #ffc48a }
 
+.footlights { position: absolute; inset: auto 1.25rem 1rem; display: flex; justify-content: space-between; align-items: end; gap: 0.75rem; pointer-events: none }
+.narrator { margin: 0; padding: 0.6rem 1rem; border-radius: 14px; background: var(--glass); color: #fff; font-size: 0.95rem; transition: background 0.3s }
+.narrator.ready { background: #1f7a3d; font-weight: 650 }
+
 .controls { display: flex; flex-direction: column; padding: 0.25rem 1.4rem; border-left: 1px solid var(--border) }
 .control { display: grid; gap: 0.55rem; padding-block: 0.95rem }
 .control + .control { border-top: 1px solid var(--border) }
-.control h2 { display: flex; justify-content: space-between; align-items: baseline; margin: 0; font-size: 1.2rem }
+.control h2 { display: flex; justify-content: space-between; align-items: baseline; margin: 0; font-size: 1.3rem }
 .control h2 label { font: inherit }
 .control h2 span { font: 600 0.95rem var(--font-sans); font-variant-numeric: tabular-nums; color: var(--primary-text) }
 .control .inline { display: grid; grid-template-columns: 4.2rem 1fr; align-items: center }
 .control .inline input { grid-area: 1 / 2 }
+.control .segmented { display: flex }
+.control .segmented button { flex: 1 }
 .control input { width: 100%; margin: 0 }
 .buttons { display: grid; grid-template-columns: 1fr 1fr; gap: 0.5rem }
 
 .gauge { position: relative; height: 1.35rem; border-radius: 6px; background: var(--muted); font-size: 0.7rem; line-height: 1.35rem }
 .gauge span { position: absolute; inset-block: 0; border-radius: 6px; white-space: nowrap }
+.steam .level { background: light-dark(#9cc6e4, #3f6f95) }
+.steam .mark { padding-left: 0.35rem; border-left: 2px solid var(--foreground); border-radius: 0; transition: left 0.2s }
 .doneness .level { background: light-dark(#f0c250, #8a6516) }
 .doneness .band { border-radius: 0; background: rgb(70 160 90 / 0.3); box-shadow: inset 0 0 0 1.5px #3d9152; text-align: center; font-size: 0.66rem }
 
@@ -108,6 +121,8 @@
   .masthead { inset: 0.6rem 0.7rem auto }
   .masthead h1 { font-size: 1.15rem }
   .masthead p { font-size: 0.72rem }
+  .footlights { inset: auto 0.5rem 0.4rem }
+  .narrator { padding: 0.3rem 0.6rem; font-size: 0.75rem }
   .readings { gap: 0.5rem; padding: 0.3rem 0.6rem }
   .readings dt { font-size: 0.65rem }
   .readings dd { font-size: 0.92rem }

@@ -51,3 +51,23 @@ test "the flame heats the water, and a splash or no flame cools it" {
   tab.click("Cold splash")
   expect 3.0 < cooled - number_in(tab, "#water") < 6.0
 }
+
+test "on the summit the lid dances at 70 °C, until stones outweigh the steam" {
+  set_time_limit(120s)
+
+  tab = open_camp()
+  expect text_of(tab, "#lid") == "0 g of push, 300 g of weight"
+  tab.click("Summit")
+  wait(6s)
+  expect text_of(tab, ".narrator") == "The lid is dancing, with the water at 70 °C."
+
+  bare = color_at(tab, 128.0, -204.0)
+  tab.click("3 stones")
+  tab.type("Flame", "55")
+  wait(5s)
+  expect text_of(tab, "#lid").ends_with(", 660 g of weight")
+    and 200.0 < number_in(tab, "#lid") < 660.0
+  expect text_of(tab, ".narrator").ends_with("can't lift the lid and its stones.")
+  expect tab.attribute(css(".steam .mark"), "style") == "left: 82.5%;"
+  expect color_at(tab, 128.0, -204.0).r > bare.r + 80
+}

@@ -1,6 +1,7 @@
 // The page's state: the pot, and what the cook is doing to it.
 import ./hands
 import ./pot/burner { Burner, Percent }
+import ./pot/diary { Diary }
 import ./pot/lid { Stones }
 import ./pot/mountain { Altitude }
 import ./pot/notebook { Bowl, Journey }
@@ -25,7 +26,9 @@ pub var pot = warmed_pot()
 pub var effects = Effects()
 pub var destination: Altitude = 0
 pub var journey = Journey(0)
+var diary = Diary()
 
+pub live mood = @diary.mood(@pot)
 pub live texture = tasting.texture_of(@pot.noodles)
 
 // The time that has passed and hasn't yet made up a whole tick.
@@ -66,6 +69,8 @@ pub fn set_up_at(altitude: Altitude) {
   stones = @pot.lid.stones
   @pot = Pot(altitude, @pot.burner, water.cold, Random.below(1_000_000))
   @pot.set_stones(stones)
+  @diary = Diary()
+  @effects = Effects()
   @destination = altitude
   add_noodles()
 }
@@ -77,6 +82,7 @@ pub fn pass_time(seconds: F64) {
     @pot.carry_to(mountain.walk(@pot.altitude, @destination, stride))
     events = @pot.advance(hands.next_spoon_goal())
     @journey.pass_tick(@pot.altitude)
+    @diary.note(events)
     @effects.advance(@pot, events)
   }
 }

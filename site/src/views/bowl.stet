@@ -64,7 +64,7 @@ pub view BowlPicture(texture: Texture) {
 fn strand(number: Int, doneness: F64) -> Text {
   side = F64(number - 5)
   limpness = min(doneness / 0.9, 1.0)
-  arch = (32.0 - 2.4 * F64(number)) * (1.0 - 0.55 * max(doneness - 1.0, 0.0))
+  arch = (32.0 - 3.3 * F64(number)) * (1.0 - 0.55 * max(doneness - 1.0, 0.0))
   points = List.filled_by(33, i => {
     along = F64(i) / 32.0
     stick =
@@ -72,7 +72,7 @@ fn strand(number: Int, doneness: F64) -> Text {
     angle = pi * if side < 0.0 { along } else { 1.0 - along }
     wave = 1.6 * (along * 24.0 + side * 2.0).sin()
     heaped = vector(
-      60.0 + (42.0 - 2.0 * F64(number)) * angle.cos() + 5.0 * (side * 2.1).sin(),
+      60.0 + (42.0 - 2.7 * F64(number)) * angle.cos() + 5.0 * (side * 2.1).sin(),
       54.0 - (arch + 6.0 + wave) * angle.sin(),
     )
     point = stick.mix(heaped, limpness)

@@ -5,13 +5,15 @@ import ../hands
 import ../meals
 import ../pot/tasting { least_al_dente, most_al_dente }
 import ../pot/watch
+import ./lid_controls { LidControls }
 import ./trail { Trail }
 
 pub view Controls() {
   <div class="controls">
     <Trail/>
-    <BurnerControls/>
     <NoodleControls/>
+    <BurnerControls/>
+    <LidControls/>
   </div>
 }
 

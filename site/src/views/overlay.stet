@@ -1,5 +1,6 @@
 // The words and figures that lie over the picture.
 import ../cook
+import ../pot/diary { Mood }
 
 pub view Overlay() {
   <header class="masthead">
@@ -9,6 +10,7 @@ pub view Overlay() {
     </hgroup>
     <Readings/>
   </header>
+  <div class="footlights"><Narrator/></div>
 }
 
 view Readings() {
@@ -16,4 +18,27 @@ view Readings() {
     <div><dt>"Water"</dt><dd id="water">"{cook.pot.water.mean().to_fixed(1)} °C"</dd></div>
     <div><dt>"Boils at"</dt><dd id="boils">"{cook.pot.boiling_point().to_fixed(1)} °C"</dd></div>
   </dl>
+}
+
+view Narrator() {
+  live is_ready = cook.texture?.verdict() == :al_dente
+
+  <p class="narrator" class.ready={@is_ready} role="status">
+    if @is_ready {
+      "The noodles are al dente. Serve them!"
+    } else {
+      {describe(cook.mood, cook.pot.water.mean())}
+    }
+  </p>
+}
+
+fn describe(mood: Mood, temperature: F64) -> Text {
+  match mood {
+    :resting => "The flame is out."
+    :warming => "Warm water rises over the flame, and rolls back down the walls."
+    :singing => "Bubbles form on the bottom, and collapse in the cooler water above."
+    :simmering => "Bubbles reach the top, but their steam can't lift the lid."
+    :held_down => "Bubbles reach the top, but their steam can't lift the lid and its stones."
+    :dancing => "The lid is dancing, with the water at {temperature.to_fixed(0)} °C."
+  }
 }
