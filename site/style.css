@@ -42,6 +42,7 @@ h2 { font-family: var(--font-heading) }
 
 .footlights { position: absolute; inset: auto 1.25rem 1rem; display: flex; justify-content: space-between; align-items: end; gap: 0.75rem; pointer-events: none }
 .narrator { margin: 0; padding: 0.6rem 1rem; border-radius: 14px; background: var(--glass); color: #fff; font-size: 0.95rem; transition: background 0.3s }
+.heat-scale { flex: none; width: min(15rem, 36%); border-radius: 12px; background: var(--glass); fill: #fff; font-size: 5.5px; text-anchor: middle }
 .narrator.ready { background: #1f7a3d; font-weight: 650 }
 
 .controls { display: flex; flex-direction: column; padding: 0.25rem 1.4rem; border-left: 1px solid var(--border) }
@@ -54,7 +55,8 @@ h2 { font-family: var(--font-heading) }
 .control .inline input { grid-area: 1 / 2 }
 .control .segmented { display: flex }
 .control .segmented button { flex: 1 }
-.control input { width: 100%; margin: 0 }
+.control [type="range"] { width: 100%; margin: 0 }
+.switches { display: grid; grid-template-columns: 1fr 1fr; gap: 0.5rem; padding-block: 0.2rem }
 .buttons { display: grid; grid-template-columns: 1fr 1fr; gap: 0.5rem }
 
 .gauge { position: relative; height: 1.35rem; border-radius: 6px; background: var(--muted); font-size: 0.7rem; line-height: 1.35rem }

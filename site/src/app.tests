@@ -1,4 +1,4 @@
-import test_tabs { css, wait }
+import test_tabs { TestColor, css, open_blank_tab, wait }
 import ./helpers { color_at, number_in, open_camp, text_of }
 
 with test_tabs
@@ -70,4 +70,52 @@ test "on the summit the lid dances at 70 °C, until stones outweigh the steam" {
   expect text_of(tab, ".narrator").ends_with("can't lift the lid and its stones.")
   expect tab.attribute(css(".steam .mark"), "style") == "left: 82.5%;"
   expect color_at(tab, 128.0, -204.0).r > bare.r + 80
+}
+
+test "Pause stops the cooking but not the climb, a stir goes on, and Fast is three times as fast" {
+  tab = open_camp()
+  tab.click("Start again with cold water")
+  tab.click("Pause")
+  tab.click("Kathmandu")
+  wait(2s)
+  expect text_of(tab, "#water, #height, #noodles") == "15.0 °C | 1,400 m | Crunchy, 0% at 0:00"
+  expect text_of(tab, ".narrator").starts_with("Time is paused.")
+
+  tab.click("Stir")
+  wait(1s)
+  expect text_of(tab, "#noodles") == "Crunchy, 0% at 0:20"
+  tab.click("Fast")
+  wait(1s)
+  expect text_of(tab, "#noodles") == "Crunchy, 0% at 1:20"
+}
+
+test "a hidden tab's pot doesn't cook on unwatched" {
+  tab = open_camp()
+  before = number_in(tab, "#water")
+  tab.hide()
+  wait(5m)
+  tab.show()
+  wait(200ms)
+  expect number_in(tab, "#water") - before < 1.5
+}
+
+test "someone who has asked for less motion starts paused" {
+  tab = open_blank_tab()
+  tab.set_reduced_motion(true)
+  tab.visit("/")
+  wait(100ms)
+  expect tab.attribute("Pause", "aria-pressed") == "true"
+}
+
+test "the heat camera shows cold water in its scale's coldest color, and hot water in another" {
+  tab = open_camp()
+  tab.click("Pause")
+  tab.click("Heat camera")
+  wait(400ms)
+  hot = color_at(tab, 224.0, 30.0)
+  expect hot.r > 150 and hot.g < 90 and tab.count(css(".heat-scale")) == 1
+
+  tab.click("Start again with cold water")
+  wait(400ms)
+  expect color_at(tab, 224.0, 30.0) == TestColor { r: 0x17, g: 0x45, b: 0x7e, a: 255 }
 }

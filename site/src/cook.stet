@@ -22,6 +22,17 @@ const longest_frame = 0.25
 // The meters that the pot is carried in a tick.
 const stride = 50
 
+pub table Pace | label: Str | ticks: Int {
+  paused       | "Pause"    | 0
+  normal       | "Play"     | 1
+  fast         | "Fast"     | 3
+}
+
+pub var pace = Pace.normal
+
+// The seconds for which the scenery has been moving.
+pub var scene_time = 0.0
+
 pub var pot = warmed_pot()
 pub var effects = Effects()
 pub var destination: Altitude = 0
@@ -41,6 +52,13 @@ fn warmed_pot() -> Pot {
   warmed
 }
 
+pub fn set_pace(chosen: Pace) { @pace = chosen }
+
+// Stirring or splashing would do nothing that could be seen while the pot is paused.
+pub fn resume() {
+  if @pace == :paused { @pace = :normal }
+}
+
 pub fn head_for(altitude: Altitude) { @destination = altitude }
 
 pub fn set_flame(flame: Percent) { @pot.set_burner(Burner { ..@pot.burner, flame }) }
@@ -50,6 +68,7 @@ pub fn move_burner(place: Percent) { @pot.set_burner(Burner { ..@pot.burner, pla
 pub fn set_stones(stones: Stones) { @pot.set_stones(stones) }
 
 pub fn splash() {
+  resume()
   @pot.splash()
   @effects.show_splash(spoon.slot.x)
 }
@@ -75,14 +94,23 @@ pub fn set_up_at(altitude: Altitude) {
   add_noodles()
 }
 
+// The pot can be carried even while it's paused.
 pub fn pass_time(seconds: F64) {
   @spare_seconds += min(seconds, longest_frame)
   while @spare_seconds >= space.tick {
     @spare_seconds -= space.tick
-    @pot.carry_to(mountain.walk(@pot.altitude, @destination, stride))
-    events = @pot.advance(hands.next_spoon_goal())
-    @journey.pass_tick(@pot.altitude)
-    @diary.note(events)
-    @effects.advance(@pot, events)
+    if @pot.altitude != @destination {
+      @pot.carry_to(mountain.walk(@pot.altitude, @destination, stride))
+    }
+
+    for _ in 0..@pace.ticks { pass_tick() }
   }
+}
+
+fn pass_tick() {
+  events = @pot.advance(hands.next_spoon_goal())
+  @journey.pass_tick(@pot.altitude)
+  @diary.note(events)
+  @effects.advance(@pot, events)
+  @scene_time += space.tick
 }

@@ -33,6 +33,7 @@ pub fn zone_at(point: Vector) -> Zone {
 pub fn grab(pointer: Int, point: Vector) {
   match zone_at(point) {
     :pot => {
+      cook.resume()
       @spoon_hand = SpoonHand { pointer, point }
       @stir_left = 0
     }
@@ -70,7 +71,10 @@ task let_go_on_leaving {
   }
 }
 
-pub fn stir() { @stir_left = turns_a_stir * ticks_a_turn }
+pub fn stir() {
+  cook.resume()
+  @stir_left = turns_a_stir * ticks_a_turn
+}
 
 // Where the spoon should head for in the coming tick, if anyone is stirring.
 pub fn next_spoon_goal() -> Vector? {

@@ -13,9 +13,19 @@ import ./paint { Pen }
 const shade_step = 0.08
 
 // Paints a pixel for each of the water's nodes on `swatch`, and stretches that over the pot.
-pub fn draw_water(pen: Pen, swatch: OffscreenCanvas, water: Water, surface: [Vector]) {
+pub fn draw_water(
+  pen: Pen,
+  swatch: OffscreenCanvas,
+  water: Water,
+  surface: [Vector],
+  shows_heat: Bool,
+) {
   swatch_pen = swatch.get_context("2d") else return
-  swatch_pen.put_image_data(ImageData(heat_pixels(water), field.columns, field.rows), 0, 0)
+  swatch_pen.put_image_data(
+    ImageData(pixels_of(water, shows_heat), field.columns, field.rows),
+    0,
+    0,
+  )
 
   pen.save()
   paint.trace_path(pen, surface + [vector(space.width, space.depth), vector(0.0, space.depth)])
@@ -29,12 +39,17 @@ pub fn draw_water(pen: Pen, swatch: OffscreenCanvas, water: Water, surface: [Vec
   paint.line(pen, surface, 2.5, "#d6f4ffcc")
 }
 
-fn heat_pixels(water: Water) -> List<u8> {
+fn pixels_of(water: Water, shows_heat: Bool) -> List<u8> {
   mean = water.mean()
   var pixels = List<u8>()
   for i, temperature in water.temperatures.values {
     daylight = 1.14 - 0.3 * F64(i) / F64(field.nodes)
-    shade = color.of_water(temperature, mean) * daylight
+    shade = if shows_heat {
+      color.of_heat(temperature)
+    } else {
+      color.of_water(temperature, mean) * daylight
+    }
+
     pixels.extend([byte(shade.red), byte(shade.green), byte(shade.blue), 255])
   }
 

@@ -10,14 +10,11 @@ import ./paint { Pen }
 import ./stove
 import ./vapor
 
-pub fn draw(
-  pen: Pen,
-  swatch: OffscreenCanvas,
-  camera: Camera,
-  pot: Pot,
-  effects: Effects,
-  time: F64,
-) {
+// How the picture is taken. `time` moves the clouds, the flags and the flame.
+pub data Shot { camera: Camera, time: F64, shows_heat: Bool }
+
+pub fn draw(pen: Pen, swatch: OffscreenCanvas, shot: Shot, pot: Pot, effects: Effects) {
+  (camera, time) = (shot.camera, shot.time)
   pen.reset_transform()
   pen.scale(camera.zoom, camera.zoom)
   pen.translate(-camera.corner.x, -camera.corner.y)
@@ -28,15 +25,15 @@ pub fn draw(
   stove.draw_trivet(pen)
   stove.draw_burner(pen, pot.burner, time)
   cookware.draw_far_wall(pen, pot.lid)
-  draw_inside(pen, swatch, pot, effects)
+  contents.draw_water(pen, swatch, pot.water, effects.surface(), shot.shows_heat)
+  draw_inside(pen, pot, effects)
   cookware.draw_shell(pen)
   cookware.draw_spoon(pen, pot.spoon)
   cookware.draw_lid(pen, pot.lid)
   for particle in effects.particles { vapor.draw_particle(pen, particle) }
 }
 
-fn draw_inside(pen: Pen, swatch: OffscreenCanvas, pot: Pot, effects: Effects) {
-  contents.draw_water(pen, swatch, pot.water, effects.surface())
+fn draw_inside(pen: Pen, pot: Pot, effects: Effects) {
   for streak in effects.streaks { vapor.draw_streak(pen, streak, pot.flow) }
   for noodle in pot.noodles { contents.draw_noodle(pen, noodle) }
   for bubble in pot.bubbles { contents.draw_bubble(pen, bubble) }

@@ -6,6 +6,7 @@ import ../meals
 import ../pot/tasting { least_al_dente, most_al_dente }
 import ../pot/watch
 import ./lid_controls { LidControls }
+import ./tools { Tools }
 import ./trail { Trail }
 
 pub view Controls() {
@@ -14,6 +15,7 @@ pub view Controls() {
     <NoodleControls/>
     <BurnerControls/>
     <LidControls/>
+    <Tools/>
   </div>
 }
 

@@ -1,6 +1,8 @@
 // The words and figures that lie over the picture.
 import ../cook
+import ../options
 import ../pot/diary { Mood }
+import ../scene/color
 
 pub view Overlay() {
   <header class="masthead">
@@ -10,7 +12,10 @@ pub view Overlay() {
     </hgroup>
     <Readings/>
   </header>
-  <div class="footlights"><Narrator/></div>
+  <div class="footlights">
+    <Narrator/>
+    if options.shows_heat { <HeatScale/> }
+  </div>
 }
 
 view Readings() {
@@ -24,7 +29,9 @@ view Narrator() {
   live is_ready = cook.texture?.verdict() == :al_dente
 
   <p class="narrator" class.ready={@is_ready} role="status">
-    if @is_ready {
+    if cook.pace == :paused {
+      "Time is paused. Stir, or press Play, to go on."
+    } else if @is_ready {
       "The noodles are al dente. Serve them!"
     } else {
       {describe(cook.mood, cook.pot.water.mean())}
@@ -41,4 +48,25 @@ fn describe(mood: Mood, temperature: F64) -> Text {
     :held_down => "Bubbles reach the top, but their steam can't lift the lid and its stones."
     :dancing => "The lid is dancing, with the water at {temperature.to_fixed(0)} °C."
   }
+}
+
+view HeatScale() {
+  <svg
+    class="heat-scale"
+    viewBox="10 0 100 19"
+    role="img"
+    aria-label="Cold water is blue, hot is purple, and 100 °C is orange"
+  >
+    for degrees in 15..105 {
+      shade = color.of_heat(F64(degrees) + 0.5)
+      <rect
+        x={degrees}
+        y="3"
+        width="1.3"
+        height="6"
+        fill="rgb({shade.red} {shade.green} {shade.blue})"
+      />
+    }
+    for degrees in 20..=100 by 20 { <text x={degrees} y="16">"{degrees}°"</text> }
+  </svg>
 }

@@ -2,10 +2,11 @@
 import browser
 import ../cook
 import ../hands { Zone }
+import ../options
 import ../pot/field
 import ../pot/space { Vector }
 import ../scene/camera { Camera }
-import ../scene/scene
+import ../scene/scene { Shot }
 
 // More pixels than this to each of the page's cost time, and add little.
 const finest_pixel_ratio = 2.0
@@ -36,12 +37,15 @@ fn point_of(event: PointerEvent) -> Vector {
 fn animate(canvas: HTMLCanvasElement) {
   pen = canvas.get_context("2d") else return
   swatch = OffscreenCanvas(field.columns, field.rows)
+  if window.match_media("(prefers-reduced-motion: reduce)").matches { cook.set_pace(:paused) }
+
   var last_frame = await Window.next_frame()
   loop {
     now = await Window.next_frame()
     cook.pass_time((now - last_frame) / 1000.0)
     last_frame = now
-    scene.draw(pen, swatch, fit(canvas), cook.pot, cook.effects, now / 1000.0)
+    shot = Shot { camera: fit(canvas), time: cook.scene_time, shows_heat: options.shows_heat }
+    scene.draw(pen, swatch, shot, cook.pot, cook.effects)
   }
 }
 

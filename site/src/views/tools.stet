@@ -1,0 +1,33 @@
+// The controls for time and for how the pot is shown.
+import icons { Icon }
+import ../cook { Pace }
+import ../options
+
+pub view Tools() {
+  <section class="control" aria-label="Time and view">
+    <div class="inline">
+      "Time"
+      <div class="segmented" role="group" aria-label="Time">
+        for pace in Pace.all {
+          <button aria-pressed={cook.pace == pace} on.click={cook.set_pace(pace)}>
+            {pace.label}
+          </button>
+        }
+      </div>
+    </div>
+    <div class="switches">
+      <label>
+        <input
+          type="checkbox"
+          role="switch"
+          checked={options.shows_heat}
+          on.change={options.show_heat(checked)}
+        />
+        "Heat camera"
+      </label>
+    </div>
+    <button on.click={cook.set_up_at(cook.destination)}>
+      <Icon name={icons.cooking_pot}/>"Start again with cold water"
+    </button>
+  </section>
+}
