@@ -105,6 +105,19 @@ h2 { font-family: var(--font-heading) }
 .bowls li { display: grid; grid-template-columns: 4rem 1fr; align-items: center; gap: 0.7rem }
 .bowls small { display: block; color: var(--muted-foreground) }
 
+.chart { --water: light-dark(#1a74b0, #6dbcf0); --boiling: light-dark(#d2571c, #ffa566); --dance: light-dark(#fbe7b4, #4a3c1a) }
+.chart svg { width: 100%; margin-top: 1rem; font-size: 11px; fill: var(--muted-foreground) }
+.chart line { stroke: var(--border) }
+.chart polyline { fill: none; stroke-linejoin: round }
+.chart polyline.water { stroke: var(--water); stroke-width: 3 }
+.chart polyline.boiling { stroke: var(--boiling); stroke-width: 1.6; stroke-dasharray: 5 4 }
+.chart rect.dance { fill: var(--dance) }
+.chart .key { display: flex; flex-wrap: wrap; gap: 0.3rem 1.4rem; margin-top: 0.4rem; font-size: 0.85rem }
+.key li::before { content: ""; display: inline-block; width: 1.4rem; margin-right: 0.4rem; vertical-align: middle }
+.key .water::before { border-top: 3px solid var(--water) }
+.key .boiling::before { border-top: 2px dashed var(--boiling) }
+.key .dance::before { border-top: 12px solid var(--dance) }
+
 .tasting { width: 24rem; text-align: center }
 .tasting .bowl { width: 13rem; margin: auto }
 .tasting h2 { margin: 0.4rem 0 0; font-size: 2rem }

@@ -1,6 +1,7 @@
 // A camp cook's pot, cut open, on its way up a mountain.
 import ./meals
 import ./views/bowl { Tasting }
+import ./views/chart { Chart }
 import ./views/controls { Controls }
 import ./views/overlay { Overlay }
 import ./views/pages { NotebookPages }
@@ -15,7 +16,10 @@ view Page() {
       </div>
       <Controls/>
     </div>
-    <div class="below"><NotebookPages/></div>
+    <div class="below">
+      <NotebookPages/>
+      <Chart/>
+    </div>
     if meals.served is some(bowl) { <Tasting bowl={bowl}/> }
   </main>
 }

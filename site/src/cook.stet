@@ -2,6 +2,7 @@
 import ./hands
 import ./pot/burner { Burner, Percent }
 import ./pot/diary { Diary }
+import ./pot/history { History, Reading, ticks_between_readings }
 import ./pot/lid { Stones }
 import ./pot/mountain { Altitude }
 import ./pot/notebook { Bowl, Journey }
@@ -30,13 +31,12 @@ pub table Pace | label: Str | ticks: Int {
 
 pub var pace = Pace.normal
 
-// The seconds for which the scenery has been moving.
-pub var scene_time = 0.0
-
+pub var ticks_passed = 0
 pub var pot = warmed_pot()
 pub var effects = Effects()
 pub var destination: Altitude = 0
 pub var journey = Journey(0)
+pub var history = History()
 var diary = Diary()
 
 pub live mood = @diary.mood(@pot)
@@ -112,5 +112,15 @@ fn pass_tick() {
   @journey.pass_tick(@pot.altitude)
   @diary.note(events)
   @effects.advance(@pot, events)
-  @scene_time += space.tick
+  @ticks_passed += 1
+  if @ticks_passed % ticks_between_readings == 0 { take_reading() }
+}
+
+fn take_reading() {
+  is_dancing = @mood == :dancing
+  @history.add(Reading {
+    water: @pot.water.mean(),
+    boiling_point: @pot.boiling_point(),
+    is_dancing,
+  })
 }

@@ -44,7 +44,8 @@ fn animate(canvas: HTMLCanvasElement) {
     now = await Window.next_frame()
     cook.pass_time((now - last_frame) / 1000.0)
     last_frame = now
-    shot = Shot { camera: fit(canvas), time: cook.scene_time, shows_heat: options.shows_heat }
+    time = F64(cook.ticks_passed) * space.tick
+    shot = Shot { camera: fit(canvas), time, shows_heat: options.shows_heat }
     scene.draw(pen, swatch, shot, cook.pot, cook.effects)
   }
 }
