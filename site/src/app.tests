@@ -119,3 +119,12 @@ test "the heat camera shows cold water in its scale's coldest color, and hot wat
   wait(400ms)
   expect color_at(tab, 224.0, 30.0) == TestColor { r: 0x17, g: 0x45, b: 0x7e, a: 255 }
 }
+
+test "the pot boils on with the sound turned on, off and on again" {
+  tab = open_camp()
+  expect not tab.is_checked("Sound")
+  for _ in 0..3 { tab.click("Sound") }
+  tab.click("Summit")
+  wait(5s)
+  expect tab.is_checked("Sound") and text_of(tab, ".narrator").starts_with("The lid is dancing")
+}

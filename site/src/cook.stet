@@ -1,5 +1,6 @@
 // The page's state: the pot, and what the cook is doing to it.
 import ./hands
+import ./noises
 import ./pot/burner { Burner, Percent }
 import ./pot/diary { Diary }
 import ./pot/history { History, Reading, ticks_between_readings }
@@ -112,6 +113,7 @@ fn pass_tick() {
   @journey.pass_tick(@pot.altitude)
   @diary.note(events)
   @effects.advance(@pot, events)
+  noises.play(events)
   @ticks_passed += 1
   if @ticks_passed % ticks_between_readings == 0 { take_reading() }
 }

@@ -1,6 +1,7 @@
 // The controls for time and for how the pot is shown.
 import icons { Icon }
 import ../cook { Pace }
+import ../noises
 import ../options
 
 pub view Tools() {
@@ -24,6 +25,10 @@ pub view Tools() {
           on.change={options.show_heat(checked)}
         />
         "Heat camera"
+      </label>
+      <label>
+        <input type="checkbox" role="switch" checked={noises.is_on} on.change={noises.turn(checked)}/>
+        "Sound"
       </label>
     </div>
     <button on.click={cook.set_up_at(cook.destination)}>
