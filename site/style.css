@@ -90,7 +90,7 @@ h2 { font-family: var(--font-heading) }
 .waypoint { position: absolute; width: 7px; height: 7px; translate: -50% -50%; border-radius: 50%; background: var(--foreground) }
 .porter { width: 15px; height: 15px; border: 2px solid #fff; background: var(--primary); box-shadow: 0 1px 4px rgb(0 0 0 / 0.4) }
 
-.below { display: grid; grid-template-columns: repeat(auto-fit, minmax(min(28rem, 100%), 1fr)); gap: 2.5rem 3.5rem; max-width: 76rem; margin: auto; padding: 2.5rem 1.4rem 4rem }
+.below { display: grid; grid-template-columns: repeat(auto-fit, minmax(min(30rem, 100%), 1fr)); gap: 2.5rem 3.5rem; max-width: 76rem; margin: auto; padding: 2.5rem 1.4rem 4rem }
 .below h2 { margin: 0 0 0.4rem; font-size: 1.5rem }
 .below ul { margin: 1.2rem 0 0; padding: 0; list-style: none }
 .below li { margin: 0 }
@@ -117,6 +117,11 @@ h2 { font-family: var(--font-heading) }
 .key .water::before { border-top: 3px solid var(--water) }
 .key .boiling::before { border-top: 2px dashed var(--boiling) }
 .key .dance::before { border-top: 12px solid var(--dance) }
+
+.experiments { grid-column: 1 / -1 }
+.experiments ul { display: grid; grid-template-columns: repeat(auto-fit, minmax(min(17rem, 100%), 1fr)); gap: 1.2rem 2.5rem }
+.experiments h3 { margin: 0 0 0.3rem; font-size: 1rem; color: var(--primary-text) }
+.experiments p { margin: 0 }
 
 .tasting { width: 24rem; text-align: center }
 .tasting .bowl { width: 13rem; margin: auto }

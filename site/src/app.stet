@@ -3,6 +3,7 @@ import ./meals
 import ./views/bowl { Tasting }
 import ./views/chart { Chart }
 import ./views/controls { Controls }
+import ./views/experiments { Experiments }
 import ./views/overlay { Overlay }
 import ./views/pages { NotebookPages }
 import ./views/stage { Stage }
@@ -19,6 +20,7 @@ view Page() {
     <div class="below">
       <NotebookPages/>
       <Chart/>
+      <Experiments/>
     </div>
     if meals.served is some(bowl) { <Tasting bowl={bowl}/> }
   </main>

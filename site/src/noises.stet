@@ -35,7 +35,8 @@ pub fn play(events: Events) {
   play_pop(context, pop)
 }
 
-// A collapse is the tick that makes a kettle sing. A burst is a gulp, and a larger bubble's is deeper.
+// A collapse is the tick that makes a kettle sing. A burst is a gulp, and a larger bubble's is
+// deeper.
 fn play_pop(context: AudioContext, pop: Pop) {
   match pop.ending {
     :collapsed => tone(context, 2400.0 + F64(Random.below(1600)), 0.8, 0.02, 0.02)

@@ -27,7 +27,12 @@ pub view Tools() {
         "Heat camera"
       </label>
       <label>
-        <input type="checkbox" role="switch" checked={noises.is_on} on.change={noises.turn(checked)}/>
+        <input
+          type="checkbox"
+          role="switch"
+          checked={noises.is_on}
+          on.change={noises.turn(checked)}
+        />
         "Sound"
       </label>
     </div>
