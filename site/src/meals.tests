@@ -67,3 +67,18 @@ test "a notebook that can't be read starts again" {
   tab = open_with_notebook(`{"stamps": [-5]}`)
   expect tab.is_visible("Nothing has been served yet.")
 }
+
+test "a double click on Serve serves one bowl, and leaves its verdict showing" {
+  tab = open_camp()
+  tab.double_click("Serve")
+  expect tab.count(role(:dialog)) == 1 and tab.count(css(".bowls li")) == 1
+}
+
+test "the keyboard's focus moves on from a button that has just been disabled" {
+  tab = open_camp()
+  tab.press_in("Serve", "enter")
+  tab.press("enter")
+  expect tab.is_focused("Add noodles")
+  tab.press("enter")
+  expect tab.is_focused("Stir")
+}

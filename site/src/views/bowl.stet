@@ -19,7 +19,7 @@ pub fn summary(journey: Journey) -> Text {
 pub view Tasting(bowl: Bowl) {
   live verdict = bowl.texture.verdict()
 
-  <dialog.Dialog class="tasting" aria-label="Tasting" on.close={meals.clear_away()}>
+  <dialog.Dialog class="tasting" aria-label="Tasting" on.close={go_back()}>
     <BowlPicture texture={bowl.texture}/>
     <h2>{@verdict.title}</h2>
     <p>{@verdict.remark}</p>
@@ -27,10 +27,19 @@ pub view Tasting(bowl: Bowl) {
     if @verdict == :al_dente { <p class="stamp">"Stamped: {bowl.camp().title}"</p> }
     if meals.next_camp is none { <p>"You've cooked them just right at every camp."</p> }
     <footer>
-      <button autofocus on.click={meals.clear_away()}>"Back to the pot"</button>
+      <button autofocus on.click={go_back()}>"Back to the pot"</button>
       if meals.next_camp is some(camp) { <Onward camp={camp} is_again={camp == bowl.camp()}/> }
     </footer>
   </dialog.Dialog>
+}
+
+// The focus would go back to Serve, but that's disabled while the pot is empty.
+action go_back() {
+  skip if running
+
+  meals.clear_away()
+  await next_draw()
+  Window.focus("add-noodles")
 }
 
 view Onward(camp: Camp, is_again: Bool) {

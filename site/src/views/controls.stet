@@ -46,6 +46,12 @@ view BurnerControls() {
   </section>
 }
 
+// The button is disabled once they're in, so the focus moves on.
+fn add_noodles() {
+  cook.add_noodles()
+  Window.focus("stir")
+}
+
 view NoodleControls() {
   <section class="control" aria-label="The noodles">
     <h2>
@@ -60,9 +66,9 @@ view NoodleControls() {
     </h2>
     <Doneness/>
     <div class="buttons">
-      <button on.click={hands.stir()}><Icon name={icons.rotate_cw}/>"Stir"</button>
+      <button id="stir" on.click={hands.stir()}><Icon name={icons.rotate_cw}/>"Stir"</button>
       <button on.click={cook.splash()}><Icon name={icons.droplets}/>"Cold splash"</button>
-      <button disabled={cook.texture is not none} on.click={cook.add_noodles()}>
+      <button id="add-noodles" disabled={cook.texture is not none} on.click={add_noodles()}>
         <Icon name={icons.wheat}/>"Add noodles"
       </button>
       <button class="primary" disabled={cook.texture is none} on.click={meals.serve()}>
