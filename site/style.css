@@ -34,6 +34,7 @@ h2 { font-family: var(--font-heading) }
 .masthead hgroup { text-shadow: 0 1px 2px rgb(10 30 70 / 0.55), 0 0 14px rgb(10 30 70 / 0.4) }
 .masthead h1 { margin: 0; font-size: clamp(1.05rem, 3.9cqw, 2.4rem); line-height: 1.1; color: inherit }
 .masthead p { margin: 0.3rem 0 0; font-size: 0.95rem; color: inherit }
+.masthead .goal { margin: 0 }
 
 .readings { display: flex; gap: 1.2rem; margin: 0; padding: 0.55rem 1rem; border-radius: 14px; background: var(--glass) }
 .readings dt { font-size: 0.75rem; color: #cfdaf0 }
@@ -46,7 +47,7 @@ h2 { font-family: var(--font-heading) }
 .narrator.ready { background: #1f7a3d; font-weight: 650 }
 
 .controls { display: flex; flex-direction: column; padding: 0.25rem 1.4rem; border-left: 1px solid var(--border) }
-.control { display: grid; gap: 0.55rem; padding-block: 0.95rem }
+.control { display: grid; gap: 0.55rem; padding-block: 0.85rem }
 .control + .control { border-top: 1px solid var(--border) }
 .control h2 { display: flex; justify-content: space-between; align-items: baseline; margin: 0; font-size: 1.3rem }
 .control h2 label { font: inherit }
@@ -96,7 +97,7 @@ h2 { font-family: var(--font-heading) }
 .below li { margin: 0 }
 
 .stamps { display: flex; flex-wrap: wrap; gap: 0.5rem }
-.stamps li { display: grid; place-content: center; width: 6.4rem; height: 6.4rem; border: 2px dashed var(--border); border-radius: 50%; color: var(--muted-foreground); font-size: 0.85rem; line-height: 1.3; text-align: center }
+.stamps li { display: grid; place-content: center; width: 6.15rem; height: 6.15rem; border: 2px dashed var(--border); border-radius: 50%; color: var(--muted-foreground); font-size: 0.85rem; line-height: 1.3; text-align: center }
 .stamps small { color: inherit; font-size: 0.72rem }
 .stamps .earned, .stamp { border: 4px double var(--primary-text); color: var(--primary-text); rotate: -7deg }
 
@@ -132,6 +133,8 @@ h2 { font-family: var(--font-heading) }
 
 /* On a phone the picture stays at the top, and the controls scroll under it. */
 @media (max-width: 760px) and (orientation: portrait) {
+  html { scroll-padding-top: min(56dvh, 125vw) }
+  .chart svg { font-size: 16px; overflow: visible }
   .camp { display: block }
   .stage { z-index: 1; height: min(56dvh, 125vw) }
   .controls { border: 0 }
@@ -139,7 +142,8 @@ h2 { font-family: var(--font-heading) }
 
 @container (max-width: 640px) or (max-height: 520px) {
   .masthead { inset: 0.6rem 0.7rem auto }
-  .masthead h1 { font-size: 1.15rem }
+  .masthead h1 { font-size: clamp(0.85rem, 4.4cqw, 1.2rem) }
+  .masthead .goal { display: none }
   .masthead p { font-size: 0.72rem }
   .footlights { inset: auto 0.5rem 0.4rem }
   .narrator { padding: 0.3rem 0.6rem; font-size: 0.75rem }

@@ -128,3 +128,11 @@ test "the pot boils on with the sound turned on, off and on again" {
   wait(5s)
   expect tab.is_checked("Sound") and text_of(tab, ".narrator").starts_with("The lid is dancing")
 }
+
+test "the page fits a phone, and the pot stays in sight while the controls scroll" {
+  tab = open_camp()
+  tab.resize(360, 720)
+  tab.click("Heat camera")
+  expect not tab.overflows_horizontally(css("html"))
+  expect tab.bounding_box(css("canvas")).y == 0.0
+}

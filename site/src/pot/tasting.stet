@@ -36,7 +36,7 @@ fn percent(soft: softness.Softness) -> Doneness { soft * 100 / softness.al_dente
 pub fn Texture.verdict(self) -> Verdict {
   claim (result == :al_dente) == (90 <= @mean <= 120 and @firmest >= 70)
 
-  if @mean < 35 { return :crunchy }
+  if @mean < 20 { return :crunchy }
   if @mean < least_al_dente { return :chalky }
   if @mean > 160 { return :mush }
   if @mean > most_al_dente { return :soft }

@@ -18,7 +18,7 @@ expect texture_of([cooked(50.0, 2160), cooked(50.0, 720)]) == Texture { mean: 10
 expect texture_of([cooked(-50.0, 1440)]) == Texture { mean: 36, firmest: 36 }
 
 test "each verdict begins and ends where it should" {
-  means: List<Doneness> = [0, 34, 35, 89, 90, 120, 121, 160, 161, 200]
+  means: List<Doneness> = [0, 19, 20, 89, 90, 120, 121, 160, 161, 200]
   expect means.map(mean => Texture { mean, firmest: mean }.verdict().name).join(" ")
     == "crunchy crunchy chalky chalky al_dente al_dente soft soft mush mush"
   expect Texture { mean: 100, firmest: 69 }.verdict() == :patchy

@@ -21,7 +21,7 @@ data Ridge {
 const ridges = [
   Ridge {
     level: 150.0,
-    sinking: 24.0,
+    sinking: 35.0,
     height: 330.0,
     span: 250.0,
     rock: 0x7f93c0,
@@ -30,7 +30,7 @@ const ridges = [
   },
   Ridge {
     level: 215.0,
-    sinking: 26.0,
+    sinking: 30.0,
     height: 250.0,
     span: 200.0,
     rock: 0x556b99,
@@ -39,7 +39,7 @@ const ridges = [
   },
   Ridge {
     level: 250.0,
-    sinking: 36.0,
+    sinking: 44.0,
     height: 130.0,
     span: 280.0,
     rock: 0x3f7a78,

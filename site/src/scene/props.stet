@@ -6,8 +6,8 @@ import ./paint { Pen }
 const flag_colors = ["#2f6fd0", "#fafafa", "#d9382c", "#2f9e57", "#f5c531"]
 
 pub fn draw(pen: Pen, altitude: F64, time: F64) {
-  between(pen, altitude, 0.0, 500.0, () => draw_palm(pen, vector(-178.0, 368.0), time))
-  between(pen, altitude, 1100.0, 3700.0, () => {
+  between(pen, altitude, 0.0, 700.0, () => draw_palm(pen, vector(-178.0, 368.0), time))
+  between(pen, altitude, 1000.0, 3900.0, () => {
     for (x, height) in [
       (-330.0, 250.0), (-190.0, 290.0), (-120.0, 170.0), (640.0, 230.0), (770.0, 300.0),
     ] {
@@ -21,7 +21,7 @@ pub fn draw(pen: Pen, altitude: F64, time: F64) {
 
 // Draws something that belongs between two altitudes, and fades out beyond them.
 fn between(pen: Pen, altitude: F64, lowest: F64, highest: F64, draw_it: fn()) {
-  opacity = 1.0 - max(lowest - altitude, altitude - highest) / 400.0
+  opacity = 1.0 - max(lowest - altitude, altitude - highest) / 200.0
   if opacity <= 0.0 { return }
 
   pen.global_alpha = min(opacity, 1.0)

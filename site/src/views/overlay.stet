@@ -8,7 +8,8 @@ pub view Overlay() {
   <header class="masthead">
     <hgroup>
       <h1>"The Mountain Noodle Pot"</h1>
-      <p>"Drag in the water to stir. Slide the burner. Then climb."</p>
+      <p>"Drag to stir, or to slide the burner."</p>
+      <p class="goal">"Cook the noodles al dente at all five camps."</p>
     </hgroup>
     <Readings/>
   </header>

@@ -1,7 +1,8 @@
 // The notebook's pages: a stamp for each camp, and the latest bowls.
 import ../meals
 import ../pot/mountain { Camp, boiling_point }
-import ./bowl { BowlPicture, summary }
+import ./bowl { summary }
+import ./bowl_picture { BowlPicture }
 
 pub view NotebookPages() {
   <section class="notebook" aria-label="Notebook">

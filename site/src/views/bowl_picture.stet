@@ -1,0 +1,53 @@
+// A picture of a bowl, whose noodles look as done as they are.
+import math { pi }
+import ../pot/space { Vector, vector }
+import ../pot/tasting { Texture }
+import ../scene/color
+
+pub view BowlPicture(texture: Texture) {
+  live doneness = F64(texture.mean) / 100.0
+  live shade = color.of_noodle(@doneness)
+  live heap = List.filled_by(11, i => strand(i, texture))
+
+  <svg class="bowl" viewBox="0 0 120 96" aria-hidden="true">
+    <ellipse cx="60" cy="91" rx="34" ry="3.5" fill="#00000022"/>
+    <ellipse cx="60" cy="48" rx="52" ry="7" fill="#7c1c19"/>
+    for i, points in @heap key i {
+      <polyline points={points} stroke="#8a5a1c" stroke-width={3.2 + 1.8 * @doneness}/>
+      <polyline
+        points={points}
+        stroke="rgb({@shade.red} {@shade.green} {@shade.blue})"
+        stroke-width={2.2 + 1.8 * @doneness}
+      />
+    }
+    <path d="M 8 48 Q 60 62 112 48 Q 108 78 78 85 V 91 H 42 V 85 Q 12 78 8 48" fill="#c9382b"/>
+    <path d="M 11 58 Q 60 73 109 58" fill="none" stroke="#fff3dc" stroke-width="2.5"/>
+  </svg>
+}
+
+fn strand(number: Int, texture: Texture) -> Text {
+  points = if texture.verdict() == :crunchy {
+    stick(F64(number))
+  } else {
+    arch(F64(number), F64(texture.mean) / 100.0)
+  }
+
+  points.map(point => "{point.x.to_fixed(1)},{point.y.to_fixed(1)}").join(" ")
+}
+
+// Dry sticks fan out of the bowl.
+fn stick(number: F64) -> List<Vector> {
+  side = number - 5.0
+  [vector(60.0 - side * 2.0, 58.0), vector(60.0 + side * 7.0, 6.0 + side * side * 0.4)]
+}
+
+// Cooked noodles arch over one another. The softer they are, the lower and wavier the heap is.
+fn arch(number: F64, doneness: F64) -> List<Vector> {
+  middle = 60.0 + 5.0 * (number * 2.1).sin()
+  (width, height) = (42.0 - 2.7 * number, (32.0 - 3.3 * number) * (1.45 - 0.5 * doneness) + 6.0)
+  List.filled_by(33, i => {
+    angle = pi * F64(i) / 32.0
+    wave = 1.6 * doneness * (angle * 8.0 + number * 2.0).sin()
+    vector(middle + width * angle.cos(), 54.0 - (height + wave) * angle.sin())
+  })
+}
