@@ -24,6 +24,13 @@ pub spec fn aged_fairly(before: Noodle, after: Noodle) -> Bool {
     and every i in 0..before.softness.size { after.softness[i] >= before.softness[i] }
 }
 
+// Each segment has had one tick of the heat at the place where it is now.
+pub spec fn felt_the_heat(before: Noodle, after: Noodle, water: Water) -> Bool {
+  every i in 0..segments {
+    after.softness[i] == softened(before.softness[i], water.temperature_at(after.middle_of(i)))
+  }
+}
+
 // A dry stick that runs from `foot` along `direction`, whose length is 1.
 pub fn Noodle.new(foot: Vector, direction: Vector, grain: Grain) -> Noodle {
   claim every softness in result.softness { softness == 0 }
@@ -38,9 +45,7 @@ pub fn Noodle.middle_of(self, segment: Int) -> Vector {
 }
 
 pub fn Noodle.cook(edit self, water: Water) {
-  claim every i in 0..segments {
-    @softness[i] == softened(old @softness[i], water.temperature_at(@middle_of(i)))
-  }
+  claim felt_the_heat(old self, self, water)
 
   @softness =
     List.filled_by(segments, i => softened(@softness[i], water.temperature_at(@middle_of(i))))

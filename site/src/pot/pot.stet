@@ -98,6 +98,8 @@ pub fn Pot.take_noodles(edit self) -> List<Noodle> {
 // Moves everything on by a tick. `hand` is where the cook is holding the spoon, if anywhere.
 pub fn Pot.advance(edit self, hand: Vector?) -> Events {
   claim @noodles.size == old @noodles.size
+  claim every i in 0..@noodles.size { noodle.felt_the_heat(old @noodles[i], @noodles[i], @water) }
+  claim if @lid.push > @lid.weight() { @lid.is_open() }
 
   @spoon.advance(hand, edit @flow)
   for bubble in @bubbles { bubble.lift_water(edit @flow) }
@@ -134,6 +136,7 @@ fn advance_bubbles(
 // on the side that it's nearer to.
 fn catch_steam(edit lid: Lid, pops: [Pop], edit rng: Rng) {
   claim lid.left == old lid.left and lid.right == old lid.right
+  claim if pops.all(pop => pop.ending == :collapsed) { lid.push == old lid.push }
 
   for pop in pops {
     if pop.ending == :collapsed { continue }
@@ -145,6 +148,7 @@ fn catch_steam(edit lid: Lid, pops: [Pop], edit rng: Rng) {
 
 fn advance_noodles(edit noodles: [Noodle], water: Water, flow: Flow, spoon: Spoon) {
   claim every i in 0..noodles.size { noodle.aged_fairly(old noodles[i], noodles[i]) }
+  claim every i in 0..noodles.size { noodle.felt_the_heat(old noodles[i], noodles[i], water) }
 
   for i in 0..noodles.size {
     noodles[i].drift(flow, spoon)

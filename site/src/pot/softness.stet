@@ -41,5 +41,8 @@ pub fn doneness(softness: Softness) -> F64 { F64(softness) / F64(al_dente) }
 
 expect softened(0, 100.0) * 1440 == al_dente
 expect softened(0, 72.5) * 4 * 1440 == al_dente
+
+// On the summit, the eight minutes become thirty-eight.
+expect al_dente / softened(0, 70.2) / 180 == 38
 expect softened(77, 45.0) == 77 and softened(77, -300.0) == 77
 expect softened(mush - 1, 100.0) == mush
