@@ -1,4 +1,4 @@
-import test_tabs { TestColor, css, open_blank_tab, wait }
+import test_tabs { BrowserTab, TestColor, css, open_blank_tab, wait }
 import ./helpers { color_at, number_in, open_camp, text_of }
 
 with test_tabs
@@ -135,4 +135,33 @@ test "the page fits a phone, and the pot stays in sight while the controls scrol
   tab.click("Heat camera")
   expect not tab.overflows_horizontally(css("html"))
   expect tab.bounding_box(css("canvas")).y == 0.0
+}
+
+// How far across its gauge a part's right edge is, from 0 to 1.
+fn reach_of(tab: BrowserTab, gauge: Str, part: Str) -> F64 {
+  (whole, box) = (tab.bounding_box(css(gauge)), tab.bounding_box(css("{gauge} {part}")))
+  (box.x + box.width - whole.x) / whole.width
+}
+
+test "the gauges and the trail show the figures that are written above them" {
+  set_time_limit(120s)
+
+  tab = open_camp()
+  tab.click("Namche")
+  wait(10s)
+  tab.click("Pause")
+  done = text_of(tab, "#noodles").words().list()[1].strip_suffix("%")?.to_float()
+    else panic("no percentage")
+  expect done > 10.0 and reach_of(tab, ".doneness", ".level").is_near(done / 200.0, 0.005)
+  expect reach_of(tab, ".doneness", ".band").is_near(0.6, 0.005)
+
+  push = number_in(tab, "#lid")
+  expect push > 50.0 and reach_of(tab, ".steam", ".level").is_near(push / 800.0, 0.005)
+  expect (tab.attribute(css(".porter"), "style") else "").starts_with("left: 38.87")
+}
+
+test "the page survives someone who presses things at random" {
+  set_time_limit(240s)
+
+  open_camp().run_random_steps(30)
 }

@@ -13,13 +13,18 @@ test "al dente noodles earn a stamp that outlasts a reload, and lead on to the n
   tab = open_camp()
   expect tab.is_visible("Nothing has been served yet.")
   tab.type("Flame", "100")
+  tab.click("1 stone")
   wait_until_al_dente(tab)
+  expect text_of(tab, ".narrator") == "The noodles are al dente. Serve them!"
   tab.click("Serve")
   expect text_of(tab, "dialog h2, dialog .stamp") == "Al dente | Stamped: Seashore"
+
+  expect text_of(tab, ".camp-seashore") == "Seashore ✓"
 
   tab.click("Next: Kathmandu")
   expect text_of(tab, "#height, #water, #boils") == "15.0 °C | 95.3 °C | 1,400 m"
   expect text_of(tab, "#noodles") == "Crunchy, 0% at 0:00" and text_of(tab, "#flame") == "100%"
+  expect text_of(tab, "#lid") == "0 g of push, 420 g of weight"
 
   tab.reload()
   expect text_of(tab, ".stamps .earned strong") == "Seashore"

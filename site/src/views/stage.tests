@@ -1,0 +1,46 @@
+// These read the canvas back, to check that it draws what the pot is doing.
+import test_tabs { BrowserTab, TestColor, becomes_true, wait }
+import ../helpers { color_at, open_camp }
+
+with test_tabs
+
+// The colors along a level line, every two units.
+fn colors_along(tab: BrowserTab, from: F64, y: F64) -> List<TestColor> {
+  List.filled_by(40, i => color_at(tab, from + 2.0 * F64(i), y))
+}
+
+fn is_noodle(color: TestColor) -> Bool { color.r > 190 and color.b < color.r - 60 }
+
+fn is_bubble(color: TestColor) -> Bool { min(color.r, color.b) > 200 }
+
+// The top of the lid's knob is at -170 when it's shut.
+fn lid_is_up(tab: BrowserTab) -> Bool {
+  color_at(tab, 224.0, -172.5) == TestColor { r: 0x2b, g: 0x36, b: 0x3b, a: 255 }
+}
+
+test "dry noodles stand out of the water, and slump into it as they cook" {
+  set_time_limit(120s)
+
+  tab = open_camp()
+  expect colors_along(tab, 4.0, -16.0).any(is_noodle)
+  tab.click("Fast")
+  wait(7s)
+  expect not colors_along(tab, 4.0, -16.0).any(is_noodle)
+}
+
+test "a boil has bubbles over the burner and a lid that jumps, and cold water has neither" {
+  set_time_limit(120s)
+
+  tab = open_camp()
+  tab.type("Flame", "100")
+  tab.click("Summit")
+  wait(5s)
+  expect colors_along(tab, 150.0, 234.0).any(is_bubble)
+  expect not colors_along(tab, 300.0, 234.0).any(is_bubble)
+  expect becomes_true(10s, () => lid_is_up(tab))
+
+  tab.click("Start again with cold water")
+  wait(200ms)
+  expect not colors_along(tab, 150.0, 234.0).any(is_bubble)
+  expect not becomes_true(2s, () => lid_is_up(tab))
+}
