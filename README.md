@@ -1,6 +1,6 @@
 # The Mountain Noodle Pot
 
-Stir noodles through a rolling boil and carry the pot up a mountain, where the lid starts dancing at a lower heat. It's a cutaway pot on a 2D canvas, with real convection in it. Higher up, the boil comes sooner and the noodles stay stubborn for longer.
+Stir noodles through a rolling boil and carry the pot up a mountain, where the lid starts dancing at a lower heat. It's a cutaway pot on a 2D canvas, whose water is a small fluid simulation. Higher up, the boil comes sooner and the noodles stay stubborn for longer.
 
 It's written in Stet, whose pages are experimental. It has only been tried in Chromium.
 

@@ -87,3 +87,21 @@ test "the keyboard's focus moves on from a button that has just been disabled" {
   tab.press("enter")
   expect tab.is_focused("Stir")
 }
+
+test "a bundle that goes in on the mountain is timed from there, and the next camp is uphill" {
+  set_time_limit(120s)
+
+  tab = open_with_notebook(`{"stamps": [3440]}`)
+  tab.set_frame_rate(5)
+  tab.click("Namche")
+  wait(5s)
+  tab.click("Serve")
+  tab.press("escape")
+  tab.click("Add noodles")
+  wait(3s)
+  percent = text_of(tab, "#noodles").words().list()[1]
+  tab.click("Serve")
+  expect percent != "0%"
+  expect text_of(tab, "dialog .muted") == "{percent} done, after 1:00 at 3,440 m"
+  expect text_of(tab, "dialog .primary") == "Next: Base Camp"
+}

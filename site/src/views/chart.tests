@@ -15,7 +15,10 @@ test "the chart follows the water and the boiling point, and shades the lid's da
   expect tab.count(css("rect.dance")) == 0
   tab.click("Summit")
   wait(6s)
-  expect tab.count(css("rect.dance")) >= 1
+  began = tab.attribute(css("rect.dance"), "x")?.to_float() else panic("the dance has no start")
+  lasted =
+    tab.attribute(css("rect.dance"), "width")?.to_float() else panic("the dance has no length")
+  expect 460.0 < began < 480.0 and began + lasted == 480.0
 
   tab.type("Flame", "0")
   tab.click("Start again with cold water")

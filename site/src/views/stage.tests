@@ -1,6 +1,6 @@
 // These read the canvas back, to check that it draws what the pot is doing.
 import test_tabs { BrowserTab, TestColor, becomes_true, wait }
-import ../helpers { color_at, open_camp }
+import ../helpers { color_at, open_camp, text_of }
 
 with test_tabs
 
@@ -18,7 +18,7 @@ fn lid_is_up(tab: BrowserTab) -> Bool {
   color_at(tab, 224.0, -172.5) == TestColor { r: 0x2b, g: 0x36, b: 0x3b, a: 255 }
 }
 
-test "dry noodles stand out of the water, and slump into it as they cook" {
+test "dry noodles stand out of the water, and slump into it and pale as they cook" {
   set_time_limit(120s)
 
   tab = open_camp()
@@ -26,6 +26,12 @@ test "dry noodles stand out of the water, and slump into it as they cook" {
   tab.click("Fast")
   wait(7s)
   expect not colors_along(tab, 4.0, -16.0).any(is_noodle)
+
+  // A dry noodle's green is 154, and a half cooked one's is 205.
+  expect becomes_true(
+    5s,
+    () => colors_along(tab, 240.0, 150.0).any(color => is_noodle(color) and color.g > 200),
+  )
 }
 
 test "a boil has bubbles over the burner and a lid that jumps, and cold water has neither" {
@@ -41,6 +47,7 @@ test "a boil has bubbles over the burner and a lid that jumps, and cold water ha
 
   tab.click("Start again with cold water")
   wait(200ms)
+  expect text_of(tab, ".narrator").starts_with("Warm water rises")
   expect not colors_along(tab, 150.0, 234.0).any(is_bubble)
   expect not becomes_true(2s, () => lid_is_up(tab))
 }
