@@ -1,3 +1,4 @@
+import random
 import ./burner { Percent }
 import ./softness
 
@@ -130,5 +131,24 @@ test "whatever the cook does, everything stays in the pot and at a sane heat" (m
     expect pot.water.temperatures.values.all(temperature => 14.0 < temperature < 106.0)
     expect pot.bubbles.all(bubble => is_inside(bubble.position))
     expect pot.noodles.all(noodle => noodle.joints.all(joint => is_inside(joint.position)))
+  }
+}
+
+test "half a minute of wild stirring doesn't stretch a noodle or upset the water" {
+  set_time_limit(120s)
+
+  var pot = Pot(0, Burner { flame: 100 }, 40.0, 1), rng = random.new(5)
+  pot.add_noodles()
+  for _ in 0..150 {
+    hand = vector(rng.float() * space.width, rng.float() * space.depth)
+    for _ in 0..12 { _ = pot.advance(hand) }
+    expect pot.water.temperatures.values.all(temperature => 14.0 < temperature < 106.0)
+    for strand in pot.noodles {
+      gaps = List.filled_by(
+        noodle.segments,
+        i => (strand.joints[i + 1].position - strand.joints[i].position).length(),
+      )
+      expect gaps.sum().is_near(noodle.length, 0.1 * noodle.length)
+    }
   }
 }

@@ -33,7 +33,7 @@ pub fn advance(edit joints: [Joint], doneness: [F64], grain: Grain, flow: Flow) 
   for _ in 0..passes {
     for span in spans { straighten(edit points, stiffness, span) }
     ripple(edit points, grain)
-    for i in 1..points.size { space_out(edit points, i - 1, i, 1.0) }
+    keep_lengths(edit points)
     for i in 0..points.size {
       points[i] = confined(points[i], joints[i].position, stiffness[max(i - 1, 0)], grain)
     }
@@ -67,6 +67,12 @@ fn straighten(edit points: [Vector], stiffness: [F64], span: Int) {
     line_up(edit points, i, span, 0.0, strength)
     space_out(edit points, i - span, i + span, strength)
   }
+}
+
+// Going both ways along the noodle keeps a hard tug at either end from stretching it.
+fn keep_lengths(edit points: [Vector]) {
+  for i in 1..points.size { space_out(edit points, i - 1, i, 1.0) }
+  for i in reverse 1..points.size { space_out(edit points, i - 1, i, 1.0) }
 }
 
 fn ripple(edit points: [Vector], grain: Grain) {
