@@ -30,13 +30,13 @@ These are proved too.
 
 - The boiling point falls with every meter of the climb.
 - Noodles soften faster for each tenth of a degree from 45 to 100 °C, and not at all below that.
-- Bubbles that collapse on the way up add nothing to the steam's push.
+- The steam's push never grows in a tick in which no bubble bursts.
 - Recording a bowl stamps only the camp that it counts for, only if it's al dente, and never a camp above the lowest altitude in its record. Measuring the noodles and keeping that record up to date are only tested.
 
 The proofs are about calls that return, and don't rule out a panic. The rest is **only tested**:
 
 - that the boiling point is within 0.2 °C of the textbook's;
-- working out the temperature at a point, and a segment's middle, which the claims share with the code;
+- working out the temperature at a point, rounding it to tenths, and finding a segment's middle, which the claims share with the code;
 - how the water flows and heats, that bubbles do form, and how noodles slump;
 - that the boil comes sooner higher up, and the noodles take longer;
 - the controls, the figures, the chart and samples of the canvas's pixels.

@@ -100,6 +100,7 @@ pub fn Pot.advance(edit self, hand: Vector?) -> Events {
   claim @noodles.size == old @noodles.size
   claim every i in 0..@noodles.size { noodle.felt_the_heat(old @noodles[i], @noodles[i], @water) }
   claim if @lid.push > @lid.weight() { @lid.is_open() }
+  claim if result.pops.all(pop => pop.ending == :collapsed) { @lid.push <= old @lid.push }
 
   @spoon.advance(hand, edit @flow)
   for bubble in @bubbles { bubble.lift_water(edit @flow) }
