@@ -15,13 +15,17 @@ pub type Noodle {
   pub readonly softness: List<Softness>,
   grain: Grain,
 }
-  claim @softness.size == segments and @joints.size == segments + 1
+  claim @softness.size == 24 and @joints.size == 25
   claim every method { aged_fairly(old self, self) }
 
 // The brief's rule: a noodle keeps its number of segments, and none of them stiffens again.
 pub spec fn aged_fairly(before: Noodle, after: Noodle) -> Bool {
   after.softness.size == before.softness.size
     and every i in 0..before.softness.size { after.softness[i] >= before.softness[i] }
+}
+
+pub spec fn is_dry(noodle: Noodle) -> Bool {
+  every softness in noodle.softness { softness == 0 }
 }
 
 // Each segment has had one tick of the heat at the place where it is now.
@@ -33,7 +37,7 @@ pub spec fn felt_the_heat(before: Noodle, after: Noodle, water: Water) -> Bool {
 
 // A dry stick that runs from `foot` along `direction`, whose length is 1.
 pub fn Noodle.new(foot: Vector, direction: Vector, grain: Grain) -> Noodle {
-  claim every softness in result.softness { softness == 0 }
+  claim is_dry(result)
 
   step = direction * strand.segment_length
   joints = List.filled_by(segments + 1, i => Joint { position: foot + step * F64(i) })

@@ -31,7 +31,14 @@ pub type Pot {
   // The brief's three rules hold across everything that can be done to a pot.
   claim every method { bubbles_grew_fairly(old self, self) }
   claim every method { lid.lifted_fairly(old @lid, @lid) }
-  claim every method { noodles_aged_fairly(old @noodles, @noodles) }
+  claim every method except [add_noodles, take_noodles] {
+    noodles_aged_fairly(old @noodles, @noodles)
+  }
+
+  // Noodles soften by the heat that they feel as time passes, and in no other way.
+  claim every method except [add_noodles, take_noodles, advance] {
+    every i in 0..@noodles.size { @noodles[i].softness == old @noodles[i].softness }
+  }
 
 spec fn bubbles_grew_fairly(before: Pot, after: Pot) -> Bool {
   after.bubbles.size == before.bubbles.size and every i in 0..before.bubbles.size {
@@ -39,18 +46,20 @@ spec fn bubbles_grew_fairly(before: Pot, after: Pot) -> Bool {
   }
 }
 
-// Noodles only go into an empty pot, and all come out together.
+// No noodle has come or gone, and none has lost a segment or stiffened.
 spec fn noodles_aged_fairly(before: [Noodle], after: [Noodle]) -> Bool {
-  before.is_empty()
-    or after.is_empty()
-    or (after.size == before.size
-      and every i in 0..before.size { noodle.aged_fairly(before[i], after[i]) })
+  after.size == before.size
+    and every i in 0..before.size { noodle.aged_fairly(before[i], after[i]) }
 }
 
 // What there was to see and hear in a tick.
 pub data Events { pops: List<Pop>, has_clanked: Bool }
 
 pub fn Pot.new(altitude: Altitude, burner: Burner, temperature: F64, seed: Int) -> Pot {
+  // The rules compare a pot with its past, so it mustn't start with anything that it hasn't earned.
+  claim result.noodles.is_empty() and every bubble in result.bubbles { bubble.radius == 0.0 }
+  claim result.lid.left == 0 and result.lid.right == 0 and result.lid.push == 0
+
   Pot {
     altitude,
     burner,
@@ -74,13 +83,22 @@ pub fn Pot.set_stones(edit self, stones: Stones) { @lid.set_stones(stones) }
 
 pub fn Pot.splash(edit self) { @water.splash(spoon.slot.x) }
 
+// Noodles only go into an empty pot, so dry ones never take the place of cooked ones.
 pub fn Pot.add_noodles(edit self) {
+  claim if old @noodles.is_empty() {
+    @noodles.size == 14 and every added in @noodles { noodle.is_dry(added) }
+  } else {
+    identical(self, old self)
+  }
+
   if not @noodles.is_empty() { return }
   for i in 0..noodles_in_a_bundle { @noodles.push(dry_noodle(i % 2 == 0, edit @rng)) }
 }
 
 // It starts a little above the floor, and falls against one wall or the other.
 fn dry_noodle(leans_left: Bool, edit rng: Rng) -> Noodle {
+  claim noodle.is_dry(result)
+
   slant = 0.48 + 0.3 * rng.float()
   direction = vector(if leans_left { -slant.sin() } else { slant.sin() }, -slant.cos())
   wall = if leans_left { 8.0 } else { space.width - 8.0 }
