@@ -1,6 +1,7 @@
 // How a noodle moves: a chain of joints, which stays straight where it's dry and drifts where it's
 // soft. Nothing here can change how soft it is.
 import ./flow { Flow }
+import ./softness { Softness }
 import ./space { Vector, tick, vector }
 
 pub const segment_length = 15.0
@@ -26,9 +27,32 @@ pub data Joint { position: Vector, velocity: Vector = vector(0.0, 0.0) }
 // floor.
 pub data Grain { floor: F64, wave: F64 }
 
-// Moves the joints on by a tick. `doneness` has a number for each segment between them.
-pub fn advance(edit joints: [Joint], doneness: [F64], grain: Grain, flow: Flow) {
-  stiffness = doneness.map(done => (1.0 - done / limp_doneness).clamp(0.0, 1.0))
+// How firmly a segment keeps straight, from 1 for a dry stick to 0 for a limp one.
+pub fn stiffness_of(soft: Softness) -> F64 {
+  claim 0.0 <= result <= 1.0
+  claim if soft == 0 { result == 1.0 }
+
+  // It's limp well before it's al dente, and stays so however long it's overcooked.
+  claim if soft * 3 >= softness.al_dente { result == 0.0 }
+
+  (1.0 - softness.doneness(soft) / limp_doneness).clamp(0.0, 1.0)
+}
+
+pub proof fn softer_is_never_stiffer(firmer: Softness, softer: Softness) {
+  claim if firmer <= softer { stiffness_of(softer) <= stiffness_of(firmer) }
+}
+
+// Moves the joints on by a tick. `segments` has the softness of each segment between them.
+pub fn advance(edit joints: [Joint], segments: [Softness], grain: Grain, flow: Flow) {
+  // Every force that depends on stiffness is given that of the segment which it acts on.
+  claim before straighten(_, given, _) { identical(given, segments.map(stiffness_of)[..]) }
+  claim before drifted(joint, given, _) {
+    is_stiffness_at(joint.position, given, old joints, segments)
+  }
+
+  claim before confined(_, was, given, _) { is_stiffness_at(was, given, old joints, segments) }
+
+  stiffness = segments.map(stiffness_of)
   var points = List.filled_by(joints.size, i => drifted(joints[i], stiffness[max(i - 1, 0)], flow))
   for _ in 0..passes {
     for span in spans { straighten(edit points, stiffness, span) }
@@ -41,6 +65,20 @@ pub fn advance(edit joints: [Joint], doneness: [F64], grain: Grain, flow: Flow) 
 
   for i in 0..joints.size {
     joints[i] = Joint { position: points[i], velocity: (points[i] - joints[i].position) / tick }
+  }
+}
+
+// A joint goes by the segment that ends at it, and the first joint by the first segment.
+spec fn is_stiffness_at(
+  position: Vector,
+  given: F64,
+  joints: [Joint],
+  segments: [Softness],
+) -> Bool {
+  any i in 0..joints.size {
+    identical(joints[i].position, position)
+      and max(i - 1, 0) < segments.size
+      and given == stiffness_of(segments[max(i - 1, 0)])
   }
 }
 
