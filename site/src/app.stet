@@ -1,5 +1,8 @@
 // A camp cook's pot, cut open, on its way up a mountain.
+import ./cook
 import ./meals
+import ./pot/notebook { Notebook }
+import ./pot/pot { Pot }
 import ./views/bowl { Tasting }
 import ./views/chart { Chart }
 import ./views/controls { Controls }
@@ -7,8 +10,20 @@ import ./views/experiments { Experiments }
 import ./views/overlay { Overlay }
 import ./views/pages { NotebookPages }
 import ./views/stage { Stage }
+import ./views/tools
+
+// Cooked noodles can't be swapped for dry ones behind the cook's back. They only leave the pot by
+// the Serve button, and only the buttons that start afresh make a new pot.
+claim never uses Pot.take_noodles except [controls.Serve]
+claim never uses Pot.new except [tools.StartAgain, bowl.Onward, cook.warmed_pot]
+
+// The notebook only records a bowl that has just come out of the pot.
+claim before Notebook.record(_, recorded) { cook.take_bowl returned some(recorded) }
 
 view Page() {
+  // The opening pot is only for the page's first moment.
+  claim never uses cook.warmed_pot except [cook.pot]
+
   <main>
     <div class="camp">
       <div class="stage">

@@ -1,5 +1,5 @@
 import test_tabs { BrowserTab, TestColor, css, open_blank_tab, wait }
-import ./helpers { color_at, number_in, open_camp, text_of }
+import ./helpers { color_at, number_in, open_camp, point_at, text_of }
 
 with test_tabs
 
@@ -150,14 +150,63 @@ test "the gauges and the trail show the figures that are written above them" {
   tab.click("Namche")
   wait(10s)
   tab.click("Pause")
-  done = text_of(tab, "#noodles").words().list()[1].strip_suffix("%")?.to_float()
-    else panic("no percentage")
+  done = F64(percent_done(tab))
   expect done > 10.0 and reach_of(tab, ".doneness", ".level").is_near(done / 200.0, 0.005)
   expect reach_of(tab, ".doneness", ".band").is_near(0.6, 0.005)
 
   push = number_in(tab, "#lid")
   expect push > 50.0 and reach_of(tab, ".steam", ".level").is_near(push / 800.0, 0.005)
   expect (tab.attribute(css(".porter"), "style") else "").starts_with("left: 38.87")
+}
+
+fn percent_done(tab: BrowserTab) -> Int {
+  figure = text_of(tab, "#noodles")
+  figure.words().list()[1].strip_suffix("%")?.to_int() else panic("the noodles read {figure}")
+}
+
+// It finds the controls on the page, so it will try any that are added later.
+test "no control sets the noodles back, except serving them and starting again" {
+  set_time_limit(120s)
+
+  tab = open_camp()
+  tab.click("Fast")
+  wait(4s)
+  var done = percent_done(tab)
+  expect done > 10
+
+  labels = tab.texts(css("button:enabled"))
+  expect labels.has("Cold splash") and labels.has("Summit")
+  for label in labels {
+    if label is "Serve" | "Start again with cold water" { continue }
+    tab.click(css("button", text: label))
+    expect_no_setback(tab, edit done)
+  }
+
+  for label in tab.texts(css("label:has([type=checkbox])")) {
+    tab.click(label)
+    expect_no_setback(tab, edit done)
+  }
+
+  for label in tab.texts(css("label:not(:has([type=checkbox]))")) {
+    tab.type(label, "0")
+    expect_no_setback(tab, edit done)
+  }
+
+  // These are the water, the stove and the scenery.
+  for (x, y) in [(100.0, 100.0), (300.0, 350.0), (600.0, 340.0)] {
+    point_at(tab, x, y)
+    tab.pointer_down()
+    point_at(tab, x + 40.0, y)
+    tab.pointer_up()
+    expect_no_setback(tab, edit done)
+  }
+}
+
+fn expect_no_setback(tab: BrowserTab, edit done: Int) {
+  wait(200ms)
+  now = percent_done(tab)
+  expect now >= done
+  done = now
 }
 
 test "the page survives someone who presses things at random" {

@@ -71,11 +71,15 @@ view NoodleControls() {
       <button id="add-noodles" disabled={cook.texture is not none} on.click={add_noodles()}>
         <Icon name={icons.wheat}/>"Add noodles"
       </button>
-      <button class="primary" disabled={cook.texture is none} on.click={meals.serve()}>
-        <Icon name={icons.soup}/>"Serve"
-      </button>
+      <Serve/>
     </div>
   </section>
+}
+
+view Serve() {
+  <button class="primary" disabled={cook.texture is none} on.click={meals.serve()}>
+    <Icon name={icons.soup}/>"Serve"
+  </button>
 }
 
 // The gauge runs from 0 to 200 percent. The words above it say the same.

@@ -36,8 +36,12 @@ pub view Tools() {
         "Sound"
       </label>
     </div>
-    <button on.click={cook.set_up_at(cook.destination)}>
-      <Icon name={icons.cooking_pot}/>"Start again with cold water"
-    </button>
+    <StartAgain/>
   </section>
+}
+
+view StartAgain() {
+  <button on.click={cook.set_up_at(cook.destination)}>
+    <Icon name={icons.cooking_pot}/>"Start again with cold water"
+  </button>
 }
