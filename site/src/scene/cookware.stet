@@ -12,6 +12,9 @@ const enamel = "#a82a22"
 const cut_steel = "#dfe6e6"
 const handle_length = 490.0
 
+// A shut lid's underside is at this level, on top of the rim.
+const seat = rim - 2.0
+
 // The far wall shows above the water. It mists over as the steam builds.
 pub fn draw_far_wall(pen: Pen, lid: Lid) {
   pen.fill_style = paint.gradient(pen, vector(0.0, 0.0), vector(width, 0.0), [
@@ -55,11 +58,20 @@ fn trace_shell(pen: Pen, outset: F64) {
 }
 
 pub fn draw_lid(pen: Pen, lid: Lid) {
-  (left, right) = (F64(lid.left) / 10.0, F64(lid.right) / 10.0)
+  // Each end is drawn as high as the lid's own edge on that side, whatever the steam is doing.
+  claim before paint.lay_across(_, left, right) {
+    left.x < right.x
+      and left.y == seat - F64(lid.left) / 10.0
+      and right.y == seat - F64(lid.right) / 10.0
+  }
+
   half = width / 2.0 + wall + 8.0
   pen.save()
-  pen.translate(width / 2.0, rim - 2.0 - (left + right) / 2.0)
-  pen.rotate((left - right).atan2(2.0 * half))
+  paint.lay_across(
+    pen,
+    vector(width / 2.0 - half, seat - F64(lid.left) / 10.0),
+    vector(width / 2.0 + half, seat - F64(lid.right) / 10.0),
+  )
 
   paint.slab(pen, -width / 2.0 + 3.0, -2.0, width - 6.0, 9.0, 3.0, "#8e9b9e")
   paint.slab(pen, -7.0, -54.0, 14.0, 18.0, 2.0, "#1b2428")

@@ -9,6 +9,13 @@ pub type Pen = CanvasRenderingContext2D
 // A number from 0 to 1 that looks random, and is always the same for a seed.
 pub fn scatter(seed: Int) -> F64 { F64(shading.random(seed)) }
 
+// What's drawn next has its origin halfway between two points, and its x axis running through them.
+pub fn lay_across(pen: Pen, left: Vector, right: Vector) {
+  (middle, along) = (left.mix(right, 0.5), right - left)
+  pen.translate(middle.x, middle.y)
+  pen.rotate(along.y.atan2(along.x))
+}
+
 pub fn disc(pen: Pen, middle: Vector, radius: F64, color: Str) {
   oval(pen, middle, radius, radius, color)
 }

@@ -14,6 +14,8 @@ import ./vapor
 pub data Shot { camera: Camera, time: F64, shows_heat: Bool }
 
 pub fn draw(pen: Pen, swatch: OffscreenCanvas, shot: Shot, pot: Pot, effects: Effects) {
+  claim before cookware.draw_lid(_, lid) { identical(lid, pot.lid) }
+
   (camera, time) = (shot.camera, shot.time)
   pen.reset_transform()
   pen.scale(camera.zoom, camera.zoom)

@@ -1,6 +1,6 @@
 // These read the canvas back, to check that it draws what the pot is doing.
 import test_tabs { BrowserTab, TestColor, becomes_true, wait }
-import ../helpers { color_at, open_camp, text_of }
+import ../helpers { color_at, number_in, open_camp, text_of }
 
 with test_tabs
 
@@ -50,4 +50,55 @@ test "a boil has bubbles over the burner and a lid that jumps, and cold water ha
   expect text_of(tab, ".narrator").starts_with("Warm water rises")
   expect not colors_along(tab, 150.0, 234.0).any(is_bubble)
   expect not becomes_true(2s, () => lid_is_up(tab))
+}
+
+// How far the lid is drawn above its seat at `x`. When it's shut, its red dome ends at -114.
+fn lift_at(tab: BrowserTab, x: F64) -> Int {
+  for lift in -2..=18 {
+    color = color_at(tab, x, -115.0 - F64(lift))
+    if color.r > color.g + 60 { return lift }
+  }
+
+  panic("there's no lid at {x}")
+}
+
+// The lift toward the lid's left end, and toward its right.
+fn lifts(tab: BrowserTab) -> (Int, Int) { (lift_at(tab, 64.0), lift_at(tab, 384.0)) }
+
+test "a lid with too little steam under it is drawn just as shut as one with none" {
+  set_time_limit(120s)
+
+  tab = open_camp()
+  expect number_in(tab, "#lid") == 0.0 and lifts(tab) == (0, 0)
+
+  tab.click("3 stones")
+  tab.type("Flame", "55")
+  tab.click("Summit")
+  wait(8s)
+  for _ in 0..10 {
+    wait(200ms)
+    expect 200.0 < number_in(tab, "#lid") < 660.0
+    expect lifts(tab) == (0, 0) and not lid_is_up(tab)
+  }
+}
+
+test "the lid is drawn tilting up at the burner's end, where most of the steam comes up" {
+  set_time_limit(120s)
+
+  is_burner_on_the_left = each(true, false)
+  tab = open_camp()
+  tab.type("Position", if is_burner_on_the_left { "0" } else { "100" })
+  tab.click("Summit")
+  wait(5s)
+
+  var toward_burner = 0, away = 0
+  for _ in 0..20 {
+    wait(200ms)
+    (left, right) = lifts(tab)
+    expect 0 <= left <= 16 and 0 <= right <= 16
+    if left == right { continue }
+    if (left > right) == is_burner_on_the_left { toward_burner += 1 } else { away += 1 }
+  }
+
+  expect toward_burner >= 5 and toward_burner > 2 * away
 }
