@@ -59,6 +59,10 @@ fn pixels_of(water: Water, shows_heat: Bool) -> List<u8> {
 fn byte(level: F64) -> u8 { u8(level.to_int_clamped(0, 255)) }
 
 pub fn draw_bubble(pen: Pen, bubble: Bubble) {
+  // It only seems to grow when it does grow.
+  claim before paint.disc(_, _, radius, _) { bubble.radius > 0.0 and radius <= bubble.radius }
+  claim if bubble.radius > 0.0 { paint.disc(radius: bubble.radius) called }
+
   if not bubble.exists() { return }
 
   radius = bubble.radius
@@ -72,6 +76,8 @@ pub fn draw_bubble(pen: Pen, bubble: Bubble) {
 
 // It pales and swells as it softens, segment by segment.
 pub fn draw_noodle(pen: Pen, noodle: Noodle) {
+  claim every segment in 0..24 { trace_segment(i: segment) called }
+
   shades = noodle.softness.map(soft => (softness.doneness(soft) / shade_step).round() * shade_step)
   pen.begin_path()
   for i in 0..shades.size { trace_segment(pen, noodle, i) }

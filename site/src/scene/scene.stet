@@ -14,7 +14,15 @@ import ./vapor
 pub data Shot { camera: Camera, time: F64, shows_heat: Bool }
 
 pub fn draw(pen: Pen, swatch: OffscreenCanvas, shot: Shot, pot: Pot, effects: Effects) {
+  // The picture has the pot's own lid, bubbles and noodles, and no others.
   claim before cookware.draw_lid(_, lid) { identical(lid, pot.lid) }
+  claim before contents.draw_bubble(_, drawn) {
+    any bubble in pot.bubbles { identical(drawn, bubble) }
+  }
+
+  claim before contents.draw_noodle(_, drawn) {
+    any noodle in pot.noodles { identical(drawn, noodle) }
+  }
 
   (camera, time) = (shot.camera, shot.time)
   pen.reset_transform()
@@ -36,6 +44,9 @@ pub fn draw(pen: Pen, swatch: OffscreenCanvas, shot: Shot, pot: Pot, effects: Ef
 }
 
 fn draw_inside(pen: Pen, pot: Pot, effects: Effects) {
+  claim every shown in pot.noodles { contents.draw_noodle(noodle: shown) called }
+  claim every shown in pot.bubbles { contents.draw_bubble(bubble: shown) called }
+
   for streak in effects.streaks { vapor.draw_streak(pen, streak, pot.flow) }
   for noodle in pot.noodles { contents.draw_noodle(pen, noodle) }
   for bubble in pot.bubbles { contents.draw_bubble(pen, bubble) }
