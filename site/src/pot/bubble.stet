@@ -41,6 +41,11 @@ pub spec fn grew_fairly(before: Bubble, after: Bubble, water: Water, altitude: A
   after.radius <= before.radius or water.temperature_at(after.position) >= boiling_point(altitude)
 }
 
+// There was a bubble, and it has ended as it broke the surface.
+pub spec fn has_burst(before: Bubble, after: Bubble) -> Bool {
+  before.radius > 0.0 and after.radius == 0.0 and after.position.y <= before.radius / 2.0
+}
+
 pub fn Bubble.advance(
   edit self,
   water: Water,
@@ -50,8 +55,24 @@ pub fn Bubble.advance(
 ) -> Pop? {
   claim grew_fairly(old self, self, water, altitude)
 
+  // One that lasts the tick does grow in boiling water, and shrinks in any other.
+  claim if old @radius > 0.0 and result is none {
+    if water.temperature_at(@position) >= boiling_point(altitude) {
+      @radius > old @radius or @radius == largest_radius
+    } else {
+      0.0 < @radius < old @radius
+    }
+  }
+
+  claim if old @radius == 0.0 and @radius > 0.0 { @position.y == space.depth }
+
   // One that has popped is gone, so it can't give its steam twice.
-  claim if result is not none { old @exists() and not @exists() }
+  claim (result is not none) == (old @radius > 0.0 and @radius == 0.0)
+  claim if result is some(pop) { pop.radius == old @radius }
+  claim (result is some(Pop { ending: :burst, .. })) == has_burst(old self, self)
+  claim if result is some(Pop { ending: :collapsed, .. }) {
+    not (water.temperature_at(@position) >= boiling_point(altitude))
+  }
 
   if not @exists() {
     @try_to_form(water, altitude, edit rng)

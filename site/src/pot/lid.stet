@@ -50,7 +50,11 @@ pub fn Lid.weight(self) -> Int {
   bare_weight + stone_weight * @stones
 }
 
-pub fn Lid.is_open(self) -> Bool { @left > 0 or @right > 0 }
+pub fn Lid.is_open(self) -> Bool {
+  claim result == (@left + @right != 0)
+
+  @left > 0 or @right > 0
+}
 
 pub fn Lid.is_venting(self) -> Bool { max(@left, @right) > lip }
 
@@ -66,6 +70,7 @@ pub fn Lid.catch_steam(edit self, steam: u32, side: Side) {
 pub fn Lid.advance(edit self) -> Bool {
   // Enough steam always lifts it, and without enough it always comes down.
   claim if @push > @weight() { @is_open() }
+  claim @stones == old @stones
   claim if @push <= @weight() and old @is_open() { @left + @right < old @left + old @right }
 
   // Only a bubble makes steam.

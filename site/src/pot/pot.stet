@@ -40,6 +40,19 @@ pub type Pot {
     every i in 0..@noodles.size { @noodles[i].softness == old @noodles[i].softness }
   }
 
+  // Only a bubble that reaches the surface adds to the steam.
+  claim every method {
+    if @lid.push > old @lid.push { any_burst(old @bubbles, @bubbles) }
+  }
+
+  // The rules go by the altitude and the weight, so nothing may change those on the quiet.
+  claim every method except [carry_to] { @altitude == old @altitude }
+  claim every method except [set_stones] { @lid.stones == old @lid.stones }
+
+spec fn any_burst(before: [Bubble], after: [Bubble]) -> Bool {
+  after.size == before.size and any i in 0..before.size { bubble.has_burst(before[i], after[i]) }
+}
+
 spec fn bubbles_grew_fairly(before: Pot, after: Pot) -> Bool {
   after.bubbles.size == before.bubbles.size and every i in 0..before.bubbles.size {
     bubble.grew_fairly(before.bubbles[i], after.bubbles[i], after.water, after.altitude)
@@ -75,11 +88,19 @@ pub fn Pot.new(altitude: Altitude, burner: Burner, temperature: F64, seed: Int) 
 
 pub fn Pot.boiling_point(self) -> F64 { mountain.boiling_point(@altitude) }
 
-pub fn Pot.carry_to(edit self, altitude: Altitude) { @altitude = altitude }
+pub fn Pot.carry_to(edit self, altitude: Altitude) {
+  claim @altitude == altitude
+
+  @altitude = altitude
+}
 
 pub fn Pot.set_burner(edit self, burner: Burner) { @burner = burner }
 
-pub fn Pot.set_stones(edit self, stones: Stones) { @lid.set_stones(stones) }
+pub fn Pot.set_stones(edit self, stones: Stones) {
+  claim @lid.stones == stones
+
+  @lid.set_stones(stones)
+}
 
 pub fn Pot.splash(edit self) { @water.splash(spoon.slot.x) }
 
@@ -118,6 +139,10 @@ pub fn Pot.advance(edit self, hand: Vector?) -> Events {
   claim @noodles.size == old @noodles.size
   claim every i in 0..@noodles.size { noodle.felt_the_heat(old @noodles[i], @noodles[i], @water) }
   claim if @lid.push > @lid.weight() { @lid.is_open() }
+  claim if @lid.push <= @lid.weight() and old @lid.is_open() {
+    @lid.left + @lid.right < old @lid.left + old @lid.right
+  }
+
   claim if result.pops.all(pop => pop.ending == :collapsed) { @lid.push <= old @lid.push }
 
   @spoon.advance(hand, edit @flow)
@@ -142,6 +167,8 @@ fn advance_bubbles(
   claim every i in 0..bubbles.size {
     bubble.grew_fairly(old bubbles[i], bubbles[i], water, altitude)
   }
+
+  claim if not result.all(pop => pop.ending == :collapsed) { any_burst(old bubbles, bubbles) }
 
   var pops = List<Pop>()
   for i in 0..bubbles.size {
