@@ -6,7 +6,7 @@ import ./pot/diary { Diary }
 import ./pot/history { History, Reading, ticks_between_readings }
 import ./pot/lid { Stones }
 import ./pot/mountain { Altitude }
-import ./pot/notebook { Bowl, Journey }
+import ./pot/notebook { Bowl }
 import ./pot/pot { Pot }
 import ./pot/space
 import ./pot/spoon
@@ -36,7 +36,6 @@ pub var ticks_passed = 0
 pub var pot = warmed_pot()
 pub var effects = Effects()
 pub var destination: Altitude = 0
-pub var journey = Journey(0)
 pub var history = History()
 var diary = Diary()
 
@@ -74,14 +73,15 @@ pub fn splash() {
   @effects.show_splash(spoon.slot.x)
 }
 
-pub fn add_noodles() {
-  if @texture is not none { return }
-  @pot.add_noodles()
-  @journey = Journey(@pot.altitude)
-}
+pub fn add_noodles() { @pot.add_noodles() }
 
 pub fn take_bowl() -> Bowl? {
-  Bowl { texture: try tasting.texture_of(@pot.take_noodles()), journey: @journey }
+  claim if result is some(bowl) {
+    bowl.texture == tasting.texture_of(old @pot.noodles)
+      and bowl.journey.lowest == old @pot.journey.lowest
+  }
+
+  Bowl { texture: try tasting.texture_of(@pot.take_noodles()), journey: @pot.journey }
 }
 
 // Starts again with cold water and dry noodles. The burner and the stones stay as they were.
@@ -110,7 +110,6 @@ pub fn pass_time(seconds: F64) {
 
 fn pass_tick() {
   events = @pot.advance(hands.next_spoon_goal())
-  @journey.pass_tick(@pot.altitude)
   @diary.note(events)
   @effects.advance(@pot, events)
   noises.play(events)

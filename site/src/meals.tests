@@ -105,3 +105,17 @@ test "a bundle that goes in on the mountain is timed from there, and the next ca
   expect text_of(tab, "dialog .muted") == "{percent} done, after 1:00 at 3,440 m"
   expect text_of(tab, "dialog .primary") == "Next: Base Camp"
 }
+
+test "a bowl counts for where it was carried while time was paused" {
+  tab = open_camp()
+  tab.click("Pause")
+  tab.click("Kathmandu")
+  tab.click("Start again with cold water")
+  for camp in ["Seashore", "Namche", "Kathmandu"] {
+    tab.click(camp)
+    wait(2s)
+  }
+
+  tab.click("Serve")
+  expect text_of(tab, "dialog .muted") == "0% done, after 0:00 between 0 and 3,440 m"
+}

@@ -13,12 +13,11 @@ pub fn Journey.new(altitude: Altitude) -> Journey {
   Journey { lowest: altitude, highest: altitude, ticks: 0 }
 }
 
-pub fn Journey.pass_tick(edit self, altitude: Altitude) {
+pub fn Journey.reach(edit self, altitude: Altitude) {
   claim @lowest == min(old @lowest, altitude) and @highest == max(old @highest, altitude)
 
   @lowest = min(@lowest, altitude)
   @highest = max(@highest, altitude)
-  @ticks += 1
 }
 
 pub data Bowl { texture: Texture, journey: Journey }
@@ -26,7 +25,12 @@ pub Bowl is Json
 
 // A bowl counts for the lowest place that it has been, so it's no use cooking by the sea and then
 // running up the hill.
-pub fn Bowl.camp(self) -> Camp { mountain.camp_reached(@journey.lowest) }
+pub fn Bowl.camp(self) -> Camp {
+  claim result.altitude <= @journey.lowest
+  claim every camp: Camp { not (result.altitude < camp.altitude <= @journey.lowest) }
+
+  mountain.camp_reached(@journey.lowest)
+}
 
 // `bowls` has the newest first. A stamp is the altitude of its camp, and outlasts its bowl.
 pub data Notebook { bowls: List<Bowl> = [], stamps: List<Altitude> = [] }

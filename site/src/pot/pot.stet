@@ -6,6 +6,7 @@ import ./flow { Flow }
 import ./lid { Lid, Stones }
 import ./mountain { Altitude }
 import ./noodle { Noodle }
+import ./notebook { Journey }
 import ./space { Vector, vector }
 import ./spoon { Spoon }
 import ./strand { Grain }
@@ -25,6 +26,7 @@ pub type Pot {
   pub readonly bubbles: List<Bubble>,
   pub readonly lid: Lid,
   pub readonly noodles: List<Noodle>,
+  pub readonly journey: Journey,
   pub readonly spoon: Spoon,
   rng: Rng,
 }
@@ -48,6 +50,13 @@ pub type Pot {
   // The rules go by the altitude and the weight, so nothing may change those on the quiet.
   claim every method except [carry_to] { @altitude == old @altitude }
   claim every method except [set_stones] { @lid.stones == old @lid.stones }
+
+  // The journey takes in every place that the noodles have been, and no other.
+  claim @journey.lowest <= @altitude <= @journey.highest
+  claim every method except [add_noodles] {
+    @journey.lowest == min(old @journey.lowest, @altitude)
+      and @journey.highest == max(old @journey.highest, @altitude)
+  }
 
 spec fn any_burst(before: [Bubble], after: [Bubble]) -> Bool {
   after.size == before.size and any i in 0..before.size { bubble.has_burst(before[i], after[i]) }
@@ -81,6 +90,7 @@ pub fn Pot.new(altitude: Altitude, burner: Burner, temperature: F64, seed: Int) 
     bubbles: List.filled(most_bubbles, Bubble()),
     lid: Lid(),
     noodles: [],
+    journey: Journey(altitude),
     spoon: Spoon {},
     rng: random.new(seed),
   }
@@ -92,6 +102,7 @@ pub fn Pot.carry_to(edit self, altitude: Altitude) {
   claim @altitude == altitude
 
   @altitude = altitude
+  @journey.reach(altitude)
 }
 
 pub fn Pot.set_burner(edit self, burner: Burner) { @burner = burner }
@@ -107,13 +118,17 @@ pub fn Pot.splash(edit self) { @water.splash(spoon.slot.x) }
 // Noodles only go into an empty pot, so dry ones never take the place of cooked ones.
 pub fn Pot.add_noodles(edit self) {
   claim if old @noodles.is_empty() {
-    @noodles.size == 14 and every added in @noodles { noodle.is_dry(added) }
+    @noodles.size == 14
+      and every added in @noodles { noodle.is_dry(added) }
+      and @journey.lowest == @journey.highest
+      and @journey.ticks == 0
   } else {
     identical(self, old self)
   }
 
   if not @noodles.is_empty() { return }
   for i in 0..noodles_in_a_bundle { @noodles.push(dry_noodle(i % 2 == 0, edit @rng)) }
+  @journey = Journey(@altitude)
 }
 
 // It starts a little above the floor, and falls against one wall or the other.
@@ -154,6 +169,7 @@ pub fn Pot.advance(edit self, hand: Vector?) -> Events {
   catch_steam(edit @lid, pops, edit @rng)
   has_clanked = @lid.advance()
   advance_noodles(edit @noodles, @water, @flow, @spoon)
+  @journey.ticks += 1
   Events { pops, has_clanked }
 }
 

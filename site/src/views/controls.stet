@@ -58,7 +58,7 @@ view NoodleControls() {
       "Noodles"
       <span id="noodles">
         if cook.texture is some(texture) {
-          "{texture.verdict().title}, {texture.mean}% at {watch.shown(watch.seconds(cook.journey.ticks))}"
+          "{texture.verdict().title}, {texture.mean}% at {watch.shown(watch.seconds(cook.pot.journey.ticks))}"
         } else {
           "None in the pot"
         }
