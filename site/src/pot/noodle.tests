@@ -1,3 +1,4 @@
+import ./field
 import ./space { vector }
 
 // It stands on the floor, and leans on the right wall with its tip out of the water.
@@ -52,4 +53,20 @@ test "the spoon knocks a dry stick off the wall without breaking it" {
 
   expect tip(noodle).x < 400.0
   expect (tip(noodle) - noodle.joints[0].position).length() > length * 0.95
+}
+
+test "each segment softens by the heat at its own middle" {
+  // The water is 0.2 °C hotter for each unit to the right, and is 40.05 °C at the left wall.
+  var water = Water(0.0)
+  for i in 0..field.nodes {
+    water.temperatures.values[i] = 40.05 + 1.6 * F64(i % field.columns)
+  }
+
+  var noodle = Noodle(vector(0.0, 100.0), vector(1.0, 0.0), Grain { floor: 0.0, wave: 0.0 })
+  noodle.cook(water)
+
+  // The middles are at 41.55, 44.55, 47.55 °C and so on. A tick adds the square of the tenths of a
+  // degree above 45 °C, and nothing counts past 100 °C.
+  expect noodle.softness[..4] == [0, 0, 25 * 25, 55 * 55]
+  expect noodle.softness[18..21] == [505 * 505, 535 * 535, 550 * 550]
 }

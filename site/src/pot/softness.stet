@@ -15,7 +15,13 @@ pub type Softness = Int where 0 <= it <= mush
 // A temperature, in tenths of a degree.
 pub type Heat = Int where 0 <= it <= hottest
 
-pub fn heat_of(temperature: F64) -> Heat { (temperature * 10.0).to_int_clamped(0, hottest) }
+pub fn heat_of(temperature: F64) -> Heat {
+  claim if 0.0 <= temperature <= 100.0 { F64(result) <= temperature * 10.0 < F64(result + 1) }
+  claim if temperature < 0.0 { result == 0 }
+  claim if temperature > 100.0 { result == 1000 }
+
+  (temperature * 10.0).to_int_clamped(0, hottest)
+}
 
 // How much softer a tick makes it. At the summit's boil, that's about a fifth of what it is by the
 // sea.
@@ -34,6 +40,8 @@ pub fn softened(softness: Softness, temperature: F64) -> Softness {
   claim result >= softness
   claim result == mush or result - softness == softening(heat_of(temperature))
   claim if softening(heat_of(temperature)) == 0 { result == softness }
+  claim if temperature <= 45.0 { result == softness }
+  claim if temperature >= 45.2 { result > softness or result == mush }
 
   min(softness + softening(heat_of(temperature)), mush)
 }

@@ -26,6 +26,15 @@ pub table Verdict | title: Str | remark: Str {
 
 // It's none if there are no noodles.
 pub fn texture_of(noodles: [Noodle]) -> Texture? {
+  claim (result is none) == noodles.is_empty()
+
+  // No segment is firmer than the firmest that's reported, so a hard tip can't pass as al dente.
+  claim if result is some(texture) {
+    every strand in noodles {
+      every soft in strand.softness { soft * 100 >= texture.firmest * softness.al_dente }
+    }
+  }
+
   segments = noodles.flat_map(noodle => noodle.softness)
   firmest = try segments.min()
   Texture { mean: percent(segments.sum() / segments.size), firmest: percent(firmest) }

@@ -1,3 +1,5 @@
+import random
+
 fn heated(from: F64, burner: Burner, boiling_point: F64, seconds: Int) -> Water {
   var water = Water(from), flow = Flow()
   for _ in 0..seconds * space.ticks_a_second {
@@ -49,3 +51,29 @@ test "a splash chills only the water that it lands in" {
 }
 
 expect Water(90.0).temperature_at(vector(100.0, -30.0)) == 68.0
+
+// The claims about bubbles and noodles share `temperature_at` with the code, so this is a slow
+// version that shares nothing. Each node counts for less the further away it is, up to 8 units.
+fn plain_temperature_at(water: Water, x: F64, y: F64) -> F64 {
+  var total = 0.0
+  for i, temperature in water.temperatures.values {
+    across = (x.clamp(0.0, 448.0) - F64(i % 57 * 8)).abs() / 8.0
+    down = (y.clamp(0.0, 240.0) - F64(i / 57 * 8)).abs() / 8.0
+    total += temperature * max(1.0 - across, 0.0) * max(1.0 - down, 0.0)
+  }
+
+  if y < 0.0 { total - 22.0 } else { total }
+}
+
+test "the temperature at a point agrees with a plain version, on the edges and past them too" (
+  seed: u16,
+) {
+  var water = Water(0.0), rng = random.new(seed)
+  for edit temperature in water.temperatures.values { temperature = 15.0 + 90.0 * rng.float() }
+
+  for x in [-5.0, 0.0, 448.0 * rng.float(), 445.0, 448.0, 460.0] {
+    for y in [-104.0, -0.001, 0.0, 240.0 * rng.float(), 237.0, 240.0, 250.0] {
+      expect water.temperature_at(vector(x, y)).is_near(plain_temperature_at(water, x, y), 1e-9)
+    }
+  }
+}
