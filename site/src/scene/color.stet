@@ -60,3 +60,9 @@ pub fn of_noodle(doneness: F64) -> Color { ramp(noodle_stops, doneness) }
 
 expect ramp([(0.0, 0x000000), (4.0, 0x080c10)], 1.0).css() == "rgb(2 3 4 / 1.00)"
 expect of_heat(-40.0) == hex(0x17457e) and of_heat(400.0) == hex(0xffc861)
+
+test "a noodle only pales as it cooks, so a soft one never looks dry again" {
+  for percent in 1..=200 {
+    expect of_noodle(F64(percent) / 100.0).blue > of_noodle(F64(percent - 1) / 100.0).blue
+  }
+}
