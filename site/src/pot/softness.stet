@@ -39,6 +39,7 @@ pub proof fn hotter_is_faster(cooler: Heat, hotter: Heat) {
 pub fn softened(softness: Softness, temperature: F64) -> Softness {
   claim result >= softness
   claim result == mush or result - softness == softening(heat_of(temperature))
+  claim result - softness <= softening(heat_of(temperature))
   claim if softening(heat_of(temperature)) == 0 { result == softness }
   claim if temperature <= 45.0 { result == softness }
   claim if temperature >= 45.2 { result > softness or result == mush }

@@ -59,6 +59,7 @@ fn trace_shell(pen: Pen, outset: F64) {
 
 pub fn draw_lid(pen: Pen, lid: Lid) {
   // Each end is drawn as high as the lid's own edge on that side, whatever the steam is doing.
+  claim paint.lay_across called
   claim before paint.lay_across(_, left, right) {
     left.x < right.x
       and left.y == seat - F64(lid.left) / 10.0
