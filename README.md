@@ -14,32 +14,51 @@ It's written in Stet, whose pages are experimental. It has only been tried in Ch
 - **Drag in the water** to stir, and **drag the burner** to slide it. The Stir button and the Position slider do the same from a keyboard.
 - **Pick a camp,** or move the Altitude slider, and the pot is carried there.
 - **Put stones on the lid,** throw in a cold splash, or look through the heat camera.
-- **Serve the noodles al dente** to earn a camp's stamp. A bowl counts for the lowest place that it has been. The stamps and the last twelve bowls are kept in your browser.
+- **Serve the noodles al dente** to earn a camp's stamp. A bowl counts for the lowest place that it has been, even while time was paused. The stamps and the last twelve bowls are kept in your browser.
 
 The cook's watch runs twenty times as fast as yours, and Fast triples that. If your device asks for less motion, the page starts paused.
 
 ## The rules
 
-These are **proved** of every operation on a pot, in [pot.stet](site/src/pot/pot.stet). The page can change its pot only through those, or by starting a new one.
+### Proved of the pot
 
-- A bubble forms or grows only where the water is at or above the boiling point for the pot's altitude.
-- Neither edge of the lid rises unless the steam's push exceeds its weight, stones included. After any tick that ends with more push than weight, the lid is open.
-- Every noodle keeps its 24 segments, and no segment ever gets stiffer. At each tick, a segment softens by an amount that depends only on the temperature where it is, until it's mush.
+These hold for every method of a pot, including any that's added later, in [pot.stet](site/src/pot/pot.stet). A new pot has no bubbles, steam or noodles, and its lid is shut.
 
-These are proved too.
+- **Bubbles.** A bubble forms or grows only where the water is at or above the boiling point for the pot's altitude.
+- **The lid.** Neither edge rises unless the steam's push exceeds its weight, stones included. The push only grows when a bubble ends at the surface. After a tick that ends with more push than weight the lid is open, and in any other tick an open lid comes down a little.
+- **Noodles.** Every noodle keeps its 24 segments, and no segment ever loses softness. At each tick, a segment softens by an amount that depends only on the temperature where it is, until it's mush, and nothing else softens it. Only `take_noodles` removes any, and it removes them all. Only `add_noodles` puts any in: 14 dry ones, and only into an empty pot.
+- **The journey.** The pot keeps the lowest and highest altitude that it has been at since the noodles went in, even while time is paused.
 
+### Proved of its parts
+
+- A softer segment never has more stiffness, and has none from a third of the way to al dente. The steps that straighten, drift and confine a noodle are given its segments' own stiffness. What they do with it is only tested.
+- A bubble that lasts a tick grows in boiling water, up to its largest size, and shrinks in any other.
 - The boiling point falls with every meter of the climb.
 - Noodles soften faster for each tenth of a degree from 45 to 100 °C, and not at all below that.
-- The steam's push never grows in a tick in which no bubble bursts.
-- Recording a bowl stamps only the camp that it counts for, only if it's al dente, and never a camp above the lowest altitude in its record. Measuring the noodles and keeping that record up to date are only tested.
+- Recording a bowl stamps only the camp that it counts for, only if it's al dente, and never a camp above the lowest altitude in its record. An al dente bowl has no segment under 70% done. Working out its mean is only tested.
 
-The proofs are about calls that return, and don't rule out a panic. The rest is **only tested**:
+### Proved of the page
 
-- that the boiling point is within 0.2 °C of the textbook's;
-- working out the temperature at a point, rounding it to tenths, and finding a segment's middle, which the claims share with the code;
-- how the water flows and heats, that bubbles do form, and how noodles slump;
+- Only the Serve button takes noodles out of the pot. After the opening pot, only Start again and the Next or Try again button under a bowl make a new one. These two are in [app.stet](site/src/app.stet), and cover every handler, including any that's added later.
+- The notebook only records a bowl that has just been taken from the pot, with that pot's texture and lowest altitude.
+- The drawing is given the pot's own lid, bubbles and noodles, and no others. It places each end of the lid at that edge's height, whatever the steam is doing. It paints a bubble at its own radius, and traces all 24 segments of a noodle.
+
+### Where the proofs stop
+
+- They're about calls that return, and don't rule out a panic. Indexes and ranges that the compiler can't prove are checked at run time.
+- Those about the page rely on Stet's model of pages, which is experimental.
+- They end at the calls to our own drawing helpers. No claim covers what's done with the canvas's pen, or the pixels.
+- Code in cook.stet could keep a copy of the pot and put it back later, a task there could make the opening pot again, and a function in pot.stet that isn't a method could change a pot freely. None of these happens today. A test works the page's controls over half-cooked noodles, to see that only serving and starting again set them back.
+
+### Only tested
+
+- that the boiling point is within 0.2 °C of the textbook's, at every meter;
+- working out the temperature at a point, and finding a segment's middle, which the claims share with the code;
+- how the water flows and heats, and that bubbles do form;
+- how noodles slump, that a bent one springs back less the longer it has cooked, and that an overcooked one moves exactly as a limp one does;
 - that the boil comes sooner higher up, and the noodles take longer;
-- the controls, the figures, the chart and samples of the canvas's pixels.
+- that the lid's picture stays shut over weak steam and tilts the right way, and that steam puffs only from a raised edge;
+- the controls, the figures, the chart and other samples of the canvas's pixels.
 
 The sound is only tested not to break the page, and nobody has listened to it.
 
