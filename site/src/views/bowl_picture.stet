@@ -26,19 +26,28 @@ pub view BowlPicture(texture: Texture) {
 }
 
 fn strand(number: Int, texture: Texture) -> Text {
+  doneness = F64(texture.mean) / 100.0
   points = if texture.verdict() == :crunchy {
-    stick(F64(number))
+    stick(F64(number), doneness)
   } else {
-    arch(F64(number), F64(texture.mean) / 100.0)
+    arch(F64(number), doneness)
   }
 
   points.map(point => "{point.x.to_fixed(1)},{point.y.to_fixed(1)}").join(" ")
 }
 
-// Dry sticks fan out of the bowl.
-fn stick(number: F64) -> List<Vector> {
+// Dry sticks fan out of the bowl. They droop outward as soon as they soften, as they do in the pot.
+fn stick(number: F64, doneness: F64) -> List<Vector> {
   side = number - 5.0
-  [vector(60.0 - side * 2.0, 58.0), vector(60.0 + side * 7.0, 6.0 + side * side * 0.4)]
+  droop = (if side < 0.0 { -14.0 } else { 14.0 }) * doneness
+  var points = List.filled(1, vector(60.0 - side * 2.0, 58.0))
+  for i in 0..16 {
+    along = F64(i) / 16.0
+    lean = side * 0.14 + droop * along * along
+    points.push(points[i] + vector(lean.sin(), -lean.cos()) * 3.4)
+  }
+
+  points
 }
 
 // Cooked noodles arch over one another. The softer they are, the lower and wavier the heap is.
