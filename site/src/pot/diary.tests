@@ -21,3 +21,9 @@ test "a pot warms, sings, simmers and dances, until it's weighted and the flame 
   pot.set_burner(Burner { flame: 0 })
   expect moods(edit pot, edit diary, 8).last() == :resting
 }
+
+test "a lid that has just lifted is dancing, before it has ever come down" {
+  var pot = Pot(0, Burner { flame: 100 }, 100.0, 1), diary = Diary()
+  while not pot.lid.is_open() { diary.note(pot.advance(none)) }
+  expect diary.mood(pot) == :dancing
+}
