@@ -23,6 +23,11 @@ fn remembered(ticks_left: Int, has_happened: Bool) -> Int {
 }
 
 pub fn Diary.mood(self, pot: Pot) -> Mood {
+  // A mood may linger, but it never denies a lid that's up, or has the stones or the flame wrong.
+  claim if pot.lid.is_open() { result == :dancing }
+  claim if result is :simmering | :held_down { (result == :held_down) == (pot.lid.stones > 0) }
+  claim if result is :resting | :warming { (result == :resting) == (pot.burner.flame == 0) }
+
   if @clank > 0 { return :dancing }
   if @burst > 0 {
     return if pot.lid.stones > 0 { :held_down } else { :simmering }
