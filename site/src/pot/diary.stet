@@ -28,7 +28,7 @@ pub fn Diary.mood(self, pot: Pot) -> Mood {
   claim if result is :simmering | :held_down { (result == :held_down) == (pot.lid.stones > 0) }
   claim if result is :resting | :warming { (result == :resting) == (pot.burner.flame == 0) }
 
-  if @clank > 0 { return :dancing }
+  if pot.lid.is_open() or @clank > 0 { return :dancing }
   if @burst > 0 {
     return if pot.lid.stones > 0 { :held_down } else { :simmering }
   }
