@@ -137,6 +137,12 @@ test "the page fits a phone, and the pot stays in sight while the controls scrol
   expect tab.bounding_box(css("canvas")).y == 0.0
 }
 
+test "the pot is still there in a window that's zoomed to 400%" {
+  tab = open_camp()
+  tab.resize(320, 200)
+  expect tab.bounding_box(css("canvas")).width >= 260.0
+}
+
 // How far across its gauge a part's right edge is, from 0 to 1.
 fn reach_of(tab: BrowserTab, gauge: Str, part: Str) -> F64 {
   (whole, box) = (tab.bounding_box(css(gauge)), tab.bounding_box(css("{gauge} {part}")))
