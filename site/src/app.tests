@@ -1,4 +1,4 @@
-import test_tabs { BrowserTab, TestColor, css, open_blank_tab, wait }
+import test_tabs { BoundingBox, BrowserTab, TestColor, css, open_blank_tab, wait }
 import ./helpers { color_at, number_in, open_camp, point_at, text_of }
 
 with test_tabs
@@ -141,6 +141,31 @@ test "the pot is still there in a window that's zoomed to 400%" {
   tab = open_camp()
   tab.resize(320, 200)
   expect tab.bounding_box(css("canvas")).width >= 260.0
+}
+
+fn is_inside(inner: BoundingBox, outer: BoundingBox) -> Bool {
+  outer.x <= inner.x <= outer.x + outer.width - inner.width
+    and outer.y <= inner.y <= outer.y + outer.height - inner.height
+}
+
+// The widths include those on each side of a change of layout.
+test "in a window of any shape, the picture has room, and no words or controls are cut off" {
+  set_time_limit(120s)
+
+  height = each(200, 320, 480, 900)
+  tab = open_camp()
+  tab.click("Pause")
+  tab.click("Heat camera")
+  for width in [320, 400, 480, 559, 560, 600, 667, 760, 761, 1280] {
+    tab.resize(width, height)
+    picture = tab.bounding_box(css("canvas"))
+    expect picture.width >= 260.0 and picture.height >= 175.0
+    for words in ["h1", ".readings", ".narrator", ".heat-scale"] {
+      expect is_inside(tab.bounding_box(css(words)), picture)
+    }
+
+    for part in ["html", "hgroup", ".controls"] { expect not tab.overflows_horizontally(css(part)) }
+  }
 }
 
 // How far across its gauge a part's right edge is, from 0 to 1.
