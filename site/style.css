@@ -11,7 +11,7 @@
 h2 { font-family: var(--font-heading) }
 
 /* The picture and its controls fill the first screen. */
-.camp { display: grid; grid-template-columns: minmax(0, 1fr) 23rem; min-height: 100dvh }
+.camp { display: grid; grid-template-columns: minmax(0, 1fr) min(23rem, 52%); min-height: 100dvh }
 .stage { position: sticky; top: 0; height: 100dvh; overflow: hidden; background: #62b4e4; container-type: size }
 .stage canvas { display: block; width: 100%; height: 100%; touch-action: none }
 .stage .over-pot { cursor: grab }
@@ -131,13 +131,23 @@ h2 { font-family: var(--font-heading) }
 .tasting .stamp { width: fit-content; margin: 1rem auto; padding: 0.25rem 0.9rem; border-radius: 8px; font-weight: 700; rotate: -3deg }
 .tasting footer { display: flex; justify-content: center; gap: 0.5rem; margin-top: 1.2rem }
 
+/* In a narrow window the controls go below the picture. */
+@media (max-width: 760px) and (orientation: portrait), (width < 600px) {
+  .chart svg { font-size: 16px; overflow: visible }
+  .camp { display: block }
+  .controls { border: 0 }
+}
+
 /* On a phone the picture stays at the top, and the controls scroll under it. */
 @media (max-width: 760px) and (orientation: portrait) {
   html { scroll-padding-top: min(56dvh, 125vw) }
-  .chart svg { font-size: 16px; overflow: visible }
-  .camp { display: block }
   .stage { z-index: 1; height: min(56dvh, 125vw) }
-  .controls { border: 0 }
+}
+
+/* A window that's both narrow and low has no room to keep the picture in sight, so it scrolls away.
+   A finger on the picture stirs, so the margins leave somewhere to scroll by. */
+@media (width < 600px) and (orientation: landscape) {
+  .stage { position: relative; height: 22rem; margin-inline: 1.4rem }
 }
 
 @container (max-width: 640px) or (max-height: 520px) {

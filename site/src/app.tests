@@ -156,7 +156,7 @@ test "in a window of any shape, the picture has room, and no words or controls a
   tab = open_camp()
   tab.click("Pause")
   tab.click("Heat camera")
-  for width in [320, 400, 480, 559, 560, 600, 667, 760, 761, 1280] {
+  for width in [320, 400, 480, 568, 599, 600, 667, 760, 761, 1280] {
     tab.resize(width, height)
     picture = tab.bounding_box(css("canvas"))
     expect picture.width >= 260.0 and picture.height >= 175.0
