@@ -82,3 +82,13 @@ test "one finger stirs while another slides the burner, until a call interrupts 
   wait(2s)
   expect spoon_is_resting(tab)
 }
+
+test "a finger goes on stirring after a second has touched the water" {
+  tab = open_camp()
+  (first, second) = (pixel(100.0, 100.0), pixel(300.0, 100.0))
+  tab.finger_down(canvas, first.0, first.1)
+  tab.finger_down(canvas, second.0, second.1, finger: 2)
+  tab.finger_up(finger: 2)
+  wait(1s)
+  expect spoon_is_at(tab, 100.0, 100.0)
+}
