@@ -1,4 +1,4 @@
-import test_tabs { BrowserTab, wait }
+import test_tabs { BrowserTab, css, wait }
 import ./helpers { canvas, color_at, open_camp, pixel, point_at }
 
 with test_tabs
@@ -91,4 +91,33 @@ test "a finger goes on stirring after a second has touched the water" {
   tab.finger_up(finger: 2)
   wait(1s)
   expect spoon_is_at(tab, 100.0, 100.0)
+}
+
+test "whichever of three fingers is left on the spoon or the burner can still move it" {
+  set_time_limit(120s)
+
+  is_stirring = each(true, false)
+  y = if is_stirring { 100.0 } else { 350.0 }
+  tab = open_camp()
+  for kept in 1..=3 {
+    tab.type("Position", "50")
+    for finger in 1..=3 {
+      at = pixel(184.0 + 20.0 * F64(finger), y)
+      tab.finger_down(canvas, at.0, at.1, finger: finger)
+    }
+
+    for finger in 1..=3 {
+      if finger != kept { tab.finger_up(finger: finger) }
+    }
+
+    // The burner's whole travel is 336, so 84 to the left is a quarter of it.
+    x = 184.0 + 20.0 * F64(kept) - 84.0
+    tab.finger_move(canvas, pixel(x, y).0, pixel(x, y).1, finger: kept)
+    wait(1s)
+    expect spoon_is_at(tab, x, y) == is_stirring
+    expect tab.value("Position") == (if is_stirring { "50" } else { "25" })
+
+    tab.finger_up(finger: kept)
+    expect tab.count(css("canvas.holding")) == 0
+  }
 }
