@@ -16,13 +16,14 @@ data SpoonHand { pointer: Int, point: Vector }
 // grabbed.
 data BurnerHand { pointer: Int, offset: F64 }
 
-var spoon_hand: SpoonHand? = none
-var burner_hand: BurnerHand? = none
+// If several pointers are on one thing, it follows the latest of them that's still down.
+var spoon_hands: List<SpoonHand> = []
+var burner_hands: List<BurnerHand> = []
 
 // The ticks that are left of a stir that was asked for by the button.
 var stir_left = 0
 
-pub live is_holding = @spoon_hand is not none or @burner_hand is not none
+pub live is_holding = not (@spoon_hands.is_empty() and @burner_hands.is_empty())
 
 pub fn zone_at(point: Vector) -> Zone {
   if not (-30.0 <= point.x <= space.width + 30.0) { return :scenery }
@@ -31,18 +32,20 @@ pub fn zone_at(point: Vector) -> Zone {
 }
 
 pub fn grab(pointer: Int, point: Vector) {
+  // A context menu can swallow a release, so this pointer may still seem to be holding something.
+  let_go(pointer)
   match zone_at(point) {
     :pot => {
       cook.resume()
-      @spoon_hand = SpoonHand { pointer, point }
+      @spoon_hands.push(SpoonHand { pointer, point })
       @stir_left = 0
     }
     :stove => {
       offset = cook.pot.burner.x() - point.x
-      @burner_hand = BurnerHand {
+      @burner_hands.push(BurnerHand {
         pointer,
         offset: if offset.abs() <= burner.reach { offset } else { 0.0 },
-      }
+      })
 
       drag(pointer, point)
     }
@@ -51,23 +54,26 @@ pub fn grab(pointer: Int, point: Vector) {
 }
 
 pub fn drag(pointer: Int, point: Vector) {
-  if @spoon_hand?.pointer == pointer { @spoon_hand = SpoonHand { pointer, point } }
-  if @burner_hand is some(hand) and hand.pointer == pointer {
+  for edit hand in @spoon_hands {
+    if hand.pointer == pointer { hand.point = point }
+  }
+
+  if @burner_hands.last() is some(hand) and hand.pointer == pointer {
     cook.move_burner(burner.place_at(point.x + hand.offset))
   }
 }
 
 pub fn let_go(pointer: Int) {
-  if @spoon_hand?.pointer == pointer { @spoon_hand = none }
-  if @burner_hand?.pointer == pointer { @burner_hand = none }
+  @spoon_hands.retain(hand => hand.pointer != pointer)
+  @burner_hands.retain(hand => hand.pointer != pointer)
 }
 
 // A button that's let go in another window is never reported.
 task let_go_on_leaving {
   loop {
     await Window.wait_for(["blur"])
-    @spoon_hand = none
-    @burner_hand = none
+    @spoon_hands.clear()
+    @burner_hands.clear()
   }
 }
 
@@ -78,7 +84,7 @@ pub fn stir() {
 
 // Where the spoon should head for in the coming tick, if anyone is stirring.
 pub fn next_spoon_goal() -> Vector? {
-  if @spoon_hand is some(hand) { return hand.point }
+  if @spoon_hands.last() is some(hand) { return hand.point }
   if @stir_left == 0 { return none }
 
   @stir_left -= 1
