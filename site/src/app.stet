@@ -24,6 +24,9 @@ view Page() {
   // The opening pot is only for the page's first moment.
   claim never uses cook.warmed_pot except [cook.pot]
 
+  // An empty notebook only stands in until there's a saved one.
+  claim never uses Notebook.new except [meals.saved]
+
   <main>
     <div class="camp">
       <div class="stage">

@@ -4,7 +4,7 @@ import ./cook
 import ./pot/mountain { Camp }
 import ./pot/notebook { Bowl, Notebook }
 
-live saved = storage.slot("notebook", Notebook {})
+live saved = storage.slot("notebook", Notebook())
 pub live book = @saved.value
 
 // The bowl that's being shown to the cook.

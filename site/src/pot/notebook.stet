@@ -33,13 +33,35 @@ pub fn Bowl.camp(self) -> Camp {
 }
 
 // `bowls` has the newest first. A stamp is the altitude of its camp, and outlasts its bowl.
-pub data Notebook { bowls: List<Bowl> = [], stamps: List<Altitude> = [] }
+pub type Notebook { pub readonly bowls: List<Bowl> = [], stamps: List<Altitude> = [] }
+  // A stamp is never lost, and only the newest bowl can have earned a new one.
+  claim every method {
+    every stamp in old @stamps { @stamps.has(stamp) }
+  }
+
+  claim every method {
+    every stamp in @stamps {
+      (old @stamps).has(stamp) or (@bowls.first() is some(bowl) and earns(bowl, stamp))
+    }
+  }
+
 pub Notebook is Json
+
+spec fn earns(bowl: Bowl, stamp: Altitude) -> Bool {
+  bowl.texture.verdict() == :al_dente and stamp == bowl.camp().altitude
+}
+
+pub fn Notebook.new() -> Notebook {
+  claim result.bowls.is_empty() and every camp: Camp { not result.has_stamp(camp) }
+
+  Notebook {}
+}
 
 pub fn Notebook.has_stamp(self, camp: Camp) -> Bool { @stamps.has(camp.altitude) }
 
 pub fn Notebook.record(edit self, bowl: Bowl) {
-  claim @bowls.first() == bowl and @bowls.size <= most_bowls
+  claim @bowls.first() == bowl and @bowls.size == min(old @bowls.size + 1, 12)
+  claim every i in 1..@bowls.size { @bowls[i] == old @bowls[i - 1] }
   claim every camp: Camp {
     @has_stamp(camp)
       == (old @has_stamp(camp) or (bowl.texture.verdict() == :al_dente and camp == bowl.camp()))
