@@ -14,7 +14,9 @@ import ./vapor
 pub data Shot { camera: Camera, time: F64, shows_heat: Bool }
 
 pub fn draw(pen: Pen, swatch: OffscreenCanvas, shot: Shot, pot: Pot, effects: Effects) {
-  // The picture has the pot's own lid, bubbles and noodles, and no others.
+  // Every picture has the pot's own lid, bubbles and noodles, and no others.
+  claim cookware.draw_lid called and draw_inside called
+  claim before draw_inside(_, drawn, _) { identical(drawn, pot) }
   claim before cookware.draw_lid(_, lid) { identical(lid, pot.lid) }
   claim before contents.draw_bubble(_, drawn) {
     any bubble in pot.bubbles { identical(drawn, bubble) }
