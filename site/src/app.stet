@@ -1,4 +1,8 @@
 // A camp cook's pot, cut open, on its way up a mountain.
+
+// A panic in the loop that draws the frames would stop the pot until the page was reloaded.
+must only panic explicitly
+
 import ./cook
 import ./meals
 import ./pot/notebook { Notebook }

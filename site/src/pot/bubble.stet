@@ -107,6 +107,7 @@ fn Bubble.next_position(self, flow: Flow, wobble: F64) -> Vector {
 
 // A bubble's radius after a tick in water of this temperature. It's 0 once there's too little left.
 fn resized(radius: Radius, temperature: F64, boiling: F64) -> Radius {
+  require 70.0 <= boiling <= 101.0
   claim if temperature >= boiling { result > radius or result == largest_radius }
   claim if not (temperature >= boiling) { result < radius or result == 0.0 }
 

@@ -8,7 +8,7 @@ const memory = 2 * space.ticks_a_second
 pub type Mood = resting | warming | singing | simmering | held_down | dancing
 
 // Each field counts down the ticks that such an event will be remembered for.
-pub type Diary { collapse: Int = 0, burst: Int = 0, clank: Int = 0 }
+pub type Diary { collapse: Size = 0, burst: Size = 0, clank: Size = 0 }
 
 pub fn Diary.new() -> Diary { Diary {} }
 
@@ -18,7 +18,7 @@ pub fn Diary.note(edit self, events: Events) {
   @clank = remembered(@clank, events.has_clanked)
 }
 
-fn remembered(ticks_left: Int, has_happened: Bool) -> Int {
+fn remembered(ticks_left: Size, has_happened: Bool) -> Size {
   if has_happened { memory } else { max(ticks_left - 1, 0) }
 }
 

@@ -9,11 +9,15 @@ pub const rows = 31
 pub const nodes = columns * rows
 
 // The nodes are in rows, from the surface down.
-pub data Field { values: List<F64> }
+pub data Field { values: List<F64> } where values.size == nodes
 
 pub fn Field.new(value: F64) -> Field { Field { values: List.filled(nodes, value) } }
 
-pub fn node(column: Int, row: Int) -> Int { row * columns + column }
+pub fn node(column: Int, row: Int) -> Int {
+  require 0 <= column < columns, 0 <= row < rows
+
+  row * columns + column
+}
 
 pub fn position(column: Int, row: Int) -> Vector {
   vector(F64(column) * spacing, F64(row) * spacing)
@@ -21,6 +25,8 @@ pub fn position(column: Int, row: Int) -> Vector {
 
 // The nearest node that has a neighbor on every side.
 pub fn inner_node_near(point: Vector) -> Int {
+  claim columns <= result < nodes - columns
+
   column = (point.x / spacing + 0.5).to_int_clamped(1, columns - 2)
   row = (point.y / spacing + 0.5).to_int_clamped(1, rows - 2)
   node(column, row)

@@ -18,8 +18,8 @@ pub fn History.add(edit self, reading: Reading) {
 }
 
 // The first and last reading of each spell in which the lid was dancing.
-pub fn History.dances(self) -> List<(Int, Int)> {
-  var spells = List<(Int, Int)>()
+pub fn History.dances(self) -> List<(Size, Size)> {
+  var spells = List<(Size, Size)>()
   for i, reading in @readings {
     if not reading.is_dancing { continue }
     if i > 0 and @readings[i - 1].is_dancing {

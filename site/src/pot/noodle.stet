@@ -45,6 +45,8 @@ pub fn Noodle.new(foot: Vector, direction: Vector, grain: Grain) -> Noodle {
 }
 
 pub fn Noodle.middle_of(self, segment: Int) -> Vector {
+  require 0 <= segment < segments
+
   @joints[segment].position.mix(@joints[segment + 1].position, 0.5)
 }
 

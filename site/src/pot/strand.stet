@@ -44,6 +44,8 @@ pub proof fn softer_is_never_stiffer(firmer: Softness, softer: Softness) {
 
 // Moves the joints on by a tick. `segments` has the softness of each segment between them.
 pub fn advance(edit joints: [Joint], segments: [Softness], grain: Grain, flow: Flow) {
+  require joints.size == segments.size + 1, not segments.is_empty()
+
   // Every force that depends on stiffness is given that of the segment which it acts on.
   claim before straighten(_, given, _) { identical(given, segments.map(stiffness_of)[..]) }
   claim before drifted(joint, given, _) {
@@ -97,6 +99,8 @@ fn drifted(joint: Joint, stiffness: F64, flow: Flow) -> Vector {
 // Makes a straight rod of each run of `span` segments on both sides of a joint. A run is only as
 // stiff as its softest segment.
 fn straighten(edit points: [Vector], stiffness: [F64], span: Int) {
+  require span >= 0, points.size == stiffness.size + 1
+
   for i in span..points.size - span {
     weakest = stiffness[i - span..i + span].min() else 0.0
     if weakest == 0.0 { continue }
@@ -121,6 +125,8 @@ fn ripple(edit points: [Vector], grain: Grain) {
 
 // Draws a joint toward the middle of the two that are `span` away, or to one side of that by `bow`.
 fn line_up(edit points: [Vector], i: Int, span: Int, bow: F64, strength: F64) {
+  require 0 <= span <= i < points.size - span
+
   (before, after) = (points[i - span], points[i + span])
   wanted = before.mix(after, 0.5) + (after - before).perpendicular() * bow
   shift = (wanted - points[i]) * (strength / 3.0)
@@ -131,6 +137,8 @@ fn line_up(edit points: [Vector], i: Int, span: Int, bow: F64, strength: F64) {
 
 // Draws two joints toward being as far apart as they are on a straight noodle.
 fn space_out(edit points: [Vector], first: Int, last: Int, strength: F64) {
+  require 0 <= first <= last < points.size
+
   along = points[last] - points[first]
   wanted = along.normalize_or_zero() * (segment_length * F64(last - first))
   shift = (along - wanted) * (strength / 2.0)

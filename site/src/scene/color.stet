@@ -17,6 +17,8 @@ pub fn Color.css(self, opacity: F64 = 1.0) -> Text {
 
 // The color at a value, blended between stops that are in rising order.
 pub fn ramp(stops: [(F64, u32)], value: F64) -> Color {
+  require not stops.is_empty()
+
   next = stops.find_where(stop => stop.0 > value) else return hex(stops[stops.size - 1].1)
   if next == 0 { return hex(stops[0].1) }
 

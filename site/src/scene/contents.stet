@@ -96,6 +96,8 @@ fn thickness(doneness: F64) -> F64 { 3.6 + 1.9 * doneness }
 
 // A curve that rounds off the joint at the segment's start, and ends at the segment's middle.
 fn trace_segment(pen: Pen, noodle: Noodle, i: Int) {
+  require 0 <= i < noodle.softness.size
+
   joint = noodle.joints[i].position
   from = if i == 0 { joint } else { noodle.middle_of(i - 1) }
   to = if i == noodle.softness.size - 1 {

@@ -1,6 +1,6 @@
 // Draws the pot's cut-open shell, its lid and the spoon.
 import browser
-import ../pot/lid { Lid }
+import ../pot/lid { Lid, most_stones }
 import ../pot/space { depth, rim, vector, width }
 import ../pot/spoon { Spoon }
 import ./color
@@ -92,6 +92,8 @@ pub fn draw_lid(pen: Pen, lid: Lid) {
 
 // The stones make a little cairn.
 fn draw_stone(pen: Pen, number: Int) {
+  require 0 <= number < most_stones
+
   (x, y, size) = [(-96.0, -46.0, 17.0), (-93.0, -73.0, 14.0), (-97.0, -95.0, 11.0)][number]
   paint.oval(pen, vector(x, y), size * 2.1, size, "#5d6068")
   paint.oval(pen, vector(x - 3.0, y - 3.0), size * 1.85, size * 0.76, "#8b8e95")

@@ -28,6 +28,7 @@ pub type Effects {
   pub readonly ripples: List<Ripple>,
   rng: Rng,
 }
+  claim @ripples.size == ripple_points
 
 pub fn Effects.new() -> Effects {
   var rng = random.new(2), streaks = List<Streak>()

@@ -8,15 +8,7 @@ import ./stove
 
 // A range of peaks. Its foot is at `level` when it's seen from the sea, and sinks by `sinking` for
 // each kilometer of the climb.
-data Ridge {
-  level: F64,
-  sinking: F64,
-  height: F64,
-  span: F64,
-  rock: u32,
-  has_snow: Bool,
-  seed: Int,
-}
+data Ridge { level: F64, sinking: F64, height: F64, span: F64, rock: u32, has_snow: Bool, seed: u8 }
 
 const ridges = [
   Ridge {
@@ -58,7 +50,7 @@ fn draw_ridge(pen: Pen, camera: Camera, ridge: Ridge, altitude: F64, sky: Color,
   last = (camera.far_corner().x / ridge.span).ceil().to_int_clamped(-99, 99) + 1
   rock = hex(ridge.rock).mix(sky, 0.2)
   for i in first..=last {
-    seed = ridge.seed * 1000 + i
+    seed = Int(ridge.seed) * 1000 + i
     height = ridge.height * (0.55 + 0.45 * scatter(seed))
     top = vector((F64(i) + 0.6 * scatter(seed + 300)) * ridge.span, foot - height)
     draw_peak(pen, top, height, if ridge.has_snow { 1.05 } else { 2.4 }, rock, ridge.has_snow)

@@ -6,7 +6,7 @@ import ../pot/history { Reading, most_readings }
 const width = 480.0
 const height = 200.0
 
-fn across(index: Int, count: Int) -> F64 {
+fn across(index: Size, count: Size) -> F64 {
   width - width * F64(count - 1 - index) / F64(most_readings - 1)
 }
 
