@@ -195,10 +195,12 @@ fn percent_done(tab: BrowserTab) -> Int {
   figure.words().list()[1].strip_suffix("%")?.to_int() else panic("the noodles read {figure}")
 }
 
-// It finds the controls on the page, so it will try any that are added later.
+// It finds the controls on the page, so it will try any that are added later. The buttons are
+// pressed in both orders, in case one of them puts back a pot that another has kept.
 test "no control sets the noodles back, except serving them and starting again" {
-  set_time_limit(120s)
+  set_time_limit(240s)
 
+  is_reversed = each(false, true)
   tab = open_camp()
   tab.click("Fast")
   wait(4s)
@@ -207,10 +209,11 @@ test "no control sets the noodles back, except serving them and starting again" 
 
   labels = tab.texts(css("button:enabled"))
   expect labels.has("Cold splash") and labels.has("Summit")
-  for label in labels {
+  for label in if is_reversed { labels.reversed() } else { labels } {
     if label is "Serve" | "Start again with cold water" { continue }
     tab.click(css("button", text: label))
     expect_no_setback(tab, edit done)
+    if label is "Pause" { tab.click("Fast") }
   }
 
   for label in tab.texts(css("label:has([type=checkbox])")) {
@@ -233,7 +236,9 @@ test "no control sets the noodles back, except serving them and starting again" 
   }
 }
 
+// It looks at once too, since a small setback is soon cooked away.
 fn expect_no_setback(tab: BrowserTab, edit done: Int) {
+  expect percent_done(tab) >= done
   wait(200ms)
   now = percent_done(tab)
   expect now >= done
