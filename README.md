@@ -9,6 +9,15 @@ It's written in Stet, whose pages are experimental. It has only been tried in Ch
     stet test           # runs the tests, and needs Chromium
     stet release        # writes the site to site/dist
 
+## Questions for the owner
+
+The spec is silent on these.
+
+- **Should overcooked parts spoil an al dente bowl?** Only the mean and the firmest segment count. On a low flame, a bowl is called "Springy all the way through" with segments 166% done, where a whole bowl would be mush. A limit would make stamps harder to earn without stirring.
+- **Should a half-cooked pot be kept?** A reload loses it, and Start again doesn't ask first. On the summit that can be two minutes of waiting.
+- **Should the page say when it can't read the saved notebook?** It shows an empty one, and at the next bowl the old text is kept under "notebook.unread". No way is known for the page itself to save such a notebook.
+- **Should Fast speed up the climb too?** It doesn't, so to the pot the climb is a third as quick, and "Boil it with no flame" gives about a third of the bubbles.
+
 ## How to use it
 
 - **Drag in the water** to stir, and **drag the burner** to slide it. The Stir button and the Position slider do the same from a keyboard.
@@ -35,20 +44,23 @@ These hold for every method of a pot, including any that's added later, in [pot.
 - A bubble that lasts a tick grows in boiling water, up to its largest size, and shrinks in any other.
 - The boiling point falls with every meter of the climb.
 - Noodles soften faster for each tenth of a degree from 45 to 100 °C, and not at all below that.
+- The narrator is told that the lid is dancing whenever it's up. Choosing the words for that is only tested.
+- A new notebook is empty, and nothing that's done to one loses a stamp or gives one without an al dente bowl. It keeps the latest twelve bowls, in order.
 - Recording a bowl stamps only the camp that it counts for, only if it's al dente, and never a camp above the lowest altitude in its record. An al dente bowl has no segment under 70% done. Working out its mean is only tested.
 
 ### Proved of the page
 
 - Only the Serve button takes noodles out of the pot. After the opening pot, only Start again and the Next or Try again button under a bowl make a new one. These two are in [app.stet](site/src/app.stet), and cover every handler, including any that's added later.
-- The notebook only records a bowl that has just been taken from the pot, with that pot's texture and lowest altitude.
-- The drawing is given the pot's own lid, bubbles and noodles, and no others. It places each end of the lid at that edge's height, whatever the steam is doing. It paints a bubble at its own radius, and traces all 24 segments of a noodle.
+- The notebook only records a bowl that has just been taken from the pot, with that pot's texture and lowest altitude. No handler can write its stamps or make an empty one.
+- Every picture is given the pot's own lid, bubbles and noodles, and no others. It places each end of the lid at that edge's height, whatever the steam is doing. It paints a bubble at its own radius, and traces all 24 segments of a noodle.
+- No index, range or whole-number sum in the page's own code can fail, apart from three 64-bit counts of ticks.
 
 ### Where the proofs stop
 
-- They're about calls that return, and don't rule out a panic. Indexes and ranges that the compiler can't prove are checked at run time.
+- They're about calls that return. They don't rule out a panic inside Stet's libraries, or an error from the browser.
 - Those about the page rely on Stet's model of pages, which is experimental.
 - They end at the calls to our own drawing helpers. No claim covers what's done with the canvas's pen, or the pixels.
-- Code in cook.stet could keep a copy of the pot and put it back later, a task there could make the opening pot again, and a function in pot.stet that isn't a method could change a pot freely. None of these happens today. A test works the page's controls over half-cooked noodles, to see that only serving and starting again set them back.
+- Code in cook.stet or meals.stet could keep a copy of the pot or the notebook and put it back later, and a task could make the opening pot or an empty notebook again. A function in pot.stet or notebook.stet that isn't a method could change one freely, and any code could write to the browser's storage. None of these happens today. A test works the page's controls over half-cooked noodles, to see that only serving and starting again set them back.
 
 ### Only tested
 
@@ -56,11 +68,13 @@ These hold for every method of a pot, including any that's added later, in [pot.
 - working out the temperature at a point, and finding a segment's middle, which the claims share with the code;
 - how the water flows and heats, and that bubbles do form;
 - how noodles slump, that a bent one springs back less the longer it has cooked, and that an overcooked one moves exactly as a limp one does;
+- that a served bowl is drawn at least half as bent as its noodles were in the pot;
 - that the boil comes sooner higher up, and the noodles take longer;
 - that the lid's picture stays shut over weak steam and tilts the right way, and that steam puffs only from a raised edge;
+- the layout, in windows from 320 by 200 pixels up;
 - the controls, the figures, the chart and other samples of the canvas's pixels.
 
-The sound is only tested not to break the page, and nobody has listened to it.
+The sound is only tested not to break the page, and nobody has listened to it. Measured by hand, the hardest boil peaks at about a third of full volume.
 
 ## Where it departs from a real pot
 
