@@ -9,15 +9,6 @@ It's written in Stet, whose pages are experimental. It has only been tried in Ch
     stet test           # runs the tests, and needs Chromium
     stet release        # writes the site to site/dist
 
-## Questions for the owner
-
-The spec is silent on these.
-
-- **Should overcooked parts spoil an al dente bowl?** Only the mean and the firmest segment count. On a low flame, a bowl is called "Springy all the way through" with segments 166% done, where a whole bowl would be mush. A limit would make stamps harder to earn without stirring.
-- **Should a half-cooked pot be kept?** A reload loses it, and Start again doesn't ask first. On the summit that can be two minutes of waiting.
-- **Should the page say when it can't read the saved notebook?** It shows an empty one, and at the next bowl the old text is kept under "notebook.unread". No way is known for the page itself to save such a notebook.
-- **Should Fast speed up the climb too?** It doesn't, so to the pot the climb is a third as quick, and "Boil it with no flame" gives about a third of the bubbles.
-
 ## How to use it
 
 - **Drag in the water** to stir, and **drag the burner** to slide it. The Stir button and the Position slider do the same from a keyboard.
@@ -26,6 +17,8 @@ The spec is silent on these.
 - **Serve the noodles al dente** to earn a camp's stamp. A bowl counts for the lowest place that it has been, even while time was paused. The stamps and the last twelve bowls are kept in your browser.
 
 The cook's watch runs twenty times as fast as yours, and Fast triples that. If your device asks for less motion, the page starts paused.
+
+A reload or Start again loses the pot without asking. A saved notebook that can't be read is put aside without a word: the page shows an empty one, and at the next bowl the old text is kept under "notebook.unread".
 
 ## The rules
 
