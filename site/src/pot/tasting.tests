@@ -1,3 +1,5 @@
+import ./burner { Burner }
+import ./pot { Pot }
 import ./space { vector }
 import ./strand { Grain }
 import ./water { Water }
@@ -22,4 +24,16 @@ test "each verdict begins and ends where it should" {
   expect means.map(mean => Texture { mean, firmest: mean }.verdict().name).join(" ")
     == "crunchy crunchy chalky chalky al_dente al_dente soft soft mush mush"
   expect Texture { mean: 100, firmest: 69 }.verdict() == :patchy
+}
+
+test "a batch that has gone to mush in places on a low flame isn't al dente" {
+  set_time_limit(120s)
+
+  var pot = Pot(0, Burner { flame: 25, place: 40 }, water.cold, 1)
+  pot.add_noodles()
+  for _ in 0..7650 { _ = pot.advance(none) }
+  texture = texture_of(pot.noodles) else panic("the noodles have gone")
+  expect texture.mean == 120 and texture.firmest == 91
+  expect pot.noodles.flat_map(noodle => noodle.softness).max().map(percent) == 162
+  expect texture.verdict().title == "Patchy"
 }
