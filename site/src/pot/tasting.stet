@@ -35,6 +35,13 @@ pub fn texture_of(noodles: [Noodle]) -> Texture? {
     }
   }
 
+  // Nothing that's called al dente has a firm or a mushy segment in it.
+  claim if result is some(texture) and texture.verdict() == :al_dente {
+    every strand in noodles {
+      every soft in strand.softness { 70 <= soft * 100 / softness.al_dente <= 160 }
+    }
+  }
+
   segments = noodles.flat_map(noodle => noodle.softness)
   firmest = try segments.min()
   Texture { mean: percent(segments.sum() / segments.size), firmest: percent(firmest) }
