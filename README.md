@@ -16,6 +16,8 @@ It's written in Stet, whose pages are experimental. It has only been tried in Ch
 - **Put stones on the lid,** throw in a cold splash, or look through the heat camera.
 - **Serve the noodles al dente** to earn a camp's stamp. A bowl counts for the lowest place that it has been, even while time was paused. The stamps and the last twelve bowls are kept in your browser.
 
+Noodles are al dente when their mean is from 90% to 120% done, and every segment is from 70% to 160%. With the right mean and a segment outside that, they're "Patchy", and earn no stamp. Bowls that were saved before there was an upper limit keep their verdicts and stamps.
+
 The cook's watch runs twenty times as fast as yours, and Fast triples that. If your device asks for less motion, the page starts paused.
 
 A reload or Start again loses the pot without asking. A saved notebook that can't be read is put aside without a word: the page shows an empty one, and at the next bowl the old text is kept under "notebook.unread".
@@ -39,7 +41,7 @@ These hold for every method of a pot, including any that's added later, in [pot.
 - Noodles soften faster for each tenth of a degree from 45 to 100 °C, and not at all below that.
 - The narrator is told that the lid is dancing whenever it's up. Choosing the words for that is only tested.
 - A new notebook is empty, and nothing that's done to one loses a stamp or gives one without an al dente bowl. It keeps the latest twelve bowls, in order.
-- Recording a bowl stamps only the camp that it counts for, only if it's al dente, and never a camp above the lowest altitude in its record. An al dente bowl has no segment under 70% done. Working out its mean is only tested.
+- Recording a bowl stamps only the camp that it counts for, only if it's al dente, and never a camp above the lowest altitude in its record. A bowl that's served al dente has no segment under 70% or over 160% done, in whole percents rounded down. Working out its mean is only tested.
 
 ### Proved of the page
 

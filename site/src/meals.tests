@@ -68,6 +68,46 @@ test "a saved notebook reads back, and a full one has no next camp" {
   expect text_of(tab, "dialog button") == "Back to the pot"
 }
 
+test "a bowl that was saved without its softest segment keeps its verdict and its stamp" {
+  tab = open_with_notebook(
+    `{"bowls": [{"texture": {"mean": 118, "firmest": 87}, "journey": {"lowest": 0, "highest": 0, "ticks": 7590}}], "stamps": [0]}`
+  )
+  expect text_of(tab, ".bowls strong, .earned strong") == "Seashore | Al dente, 118%"
+
+  // Serving writes the old bowl out again.
+  tab.click("Serve")
+  tab.reload()
+  expect text_of(tab, ".bowls strong, .earned strong") == "Seashore | Crunchy, 0% | Al dente, 118%"
+}
+
+test "noodles with mush in them aren't called ready or stamped, and are still patchy after a reload" {
+  set_time_limit(240s)
+
+  // Splashes keep the water too cold to cook, apart from the corner that's over the flame.
+  tab = open_camp()
+  tab.set_frame_rate(6)
+  tab.type("Flame", "100")
+  tab.type("Position", "0")
+  tab.click("Fast")
+  tab.click("Start again with cold water")
+  for _ in 0..40 {
+    wait(1s / 3)
+    tab.click("Cold splash")
+  }
+
+  wait_until_al_dente(tab)
+  expect becomes_true(10s, () => not text_of(tab, "#noodles").starts_with("Al dente"))
+  expect text_of(tab, "#noodles").starts_with("Patchy")
+  expect text_of(tab, ".narrator").starts_with("The lid is dancing")
+  expect tab.count(css(".ready")) == 0
+
+  tab.click("Serve")
+  expect text_of(tab, "dialog h2, dialog h2 + p") == "Patchy | Some parts have gone to mush."
+  expect tab.count(css(".stamp, .earned")) == 0
+  tab.reload()
+  expect text_of(tab, ".bowls strong").starts_with("Patchy") and tab.count(css(".earned")) == 0
+}
+
 test "a notebook that can't be read starts again" {
   tab = open_with_notebook(`{"stamps": [-5]}`)
   expect tab.is_visible("Nothing has been served yet.")

@@ -14,3 +14,15 @@ test "a stamp takes al dente noodles, goes to the lowest camp, and outlasts its 
   expect notebook.stamps == [3440]
   expect notebook.bowls == List.filled(12, bowl(200, 8849, 8849))
 }
+
+test "a bowl with a segment over 160% earns no stamp, and is saved as it was judged" {
+  softest = each<tasting.Doneness>(160, 161)
+  var notebook = Notebook()
+  notebook.record(Bowl {
+    texture: Texture { mean: 118, firmest: 87, softest },
+    journey: Journey(0),
+  })
+
+  expect notebook.has_stamp(:seashore) == (softest == 160)
+  expect json.decode_saved<Notebook>(json.encode(notebook)) == notebook
+}

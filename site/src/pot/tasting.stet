@@ -12,13 +12,18 @@ pub const most_al_dente = 120
 // A batch with any segment that's firmer than this isn't al dente, whatever the rest is like.
 const firmest_allowed = 70
 
-pub data Texture { mean: Doneness, firmest: Doneness }
+// Anything softer than this is mush, be it a whole batch or one segment.
+const softest_allowed = 160
+
+// A bowl that was saved before the softest segment was measured has none, and is judged without it.
+pub data Texture { mean: Doneness, firmest: Doneness, softest: Doneness? = none }
 pub Texture is Json
 
 pub table Verdict | title: Str | remark: Str {
   crunchy         | "Crunchy"  | "You could pitch a tent with these."
   chalky          | "Chalky"   | "They bend, but there's still a white core."
   patchy          | "Patchy"   | "The tips that stood out of the water are still firm."
+  mushy_in_parts  | "Patchy"   | "Some parts have gone to mush."
   al_dente        | "Al dente" | "Springy all the way through."
   soft            | "Soft"     | "A little past their best."
   mush            | "Mush"     | "Call it porridge."
@@ -44,17 +49,26 @@ pub fn texture_of(noodles: [Noodle]) -> Texture? {
 
   segments = noodles.flat_map(noodle => noodle.softness)
   firmest = try segments.min()
-  Texture { mean: percent(segments.sum() / segments.size), firmest: percent(firmest) }
+  softest = try segments.max()
+  Texture {
+    mean: percent(segments.sum() / segments.size),
+    firmest: percent(firmest),
+    softest: percent(softest),
+  }
 }
 
 fn percent(soft: softness.Softness) -> Doneness { soft * 100 / softness.al_dente }
 
 pub fn Texture.verdict(self) -> Verdict {
-  claim (result == :al_dente) == (90 <= @mean <= 120 and @firmest >= 70)
+  spec is_cooked_through = 90 <= @mean <= 120 and @firmest >= 70
+  spec has_mush = @softest is some(161..=200)
+  claim (result == :al_dente) == (is_cooked_through and not has_mush)
+  claim (result == :mushy_in_parts) == (is_cooked_through and has_mush)
 
   if @mean < 20 { return :crunchy }
   if @mean < least_al_dente { return :chalky }
-  if @mean > 160 { return :mush }
+  if @mean > softest_allowed { return :mush }
   if @mean > most_al_dente { return :soft }
-  if @firmest < firmest_allowed { :patchy } else { :al_dente }
+  if @firmest < firmest_allowed { return :patchy }
+  if @softest is some(softest) and softest > softest_allowed { :mushy_in_parts } else { :al_dente }
 }

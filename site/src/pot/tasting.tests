@@ -13,17 +13,34 @@ fn cooked(y: F64, ticks: Int) -> Noodle {
 }
 
 expect texture_of([]) is none
-expect texture_of([cooked(50.0, 1440)]) == Texture { mean: 100, firmest: 100 }
-expect texture_of([cooked(50.0, 2160), cooked(50.0, 720)]) == Texture { mean: 100, firmest: 50 }
+expect texture_of([cooked(50.0, 1440)]) == Texture { mean: 100, firmest: 100, softest: 100 }
+
+expect texture_of([cooked(50.0, 2160), cooked(50.0, 720)])
+  == Texture { mean: 100, firmest: 50, softest: 150 }
 
 // The steam is as good as water at 78 °C, and (33 / 55)² is 0.36.
-expect texture_of([cooked(-50.0, 1440)]) == Texture { mean: 36, firmest: 36 }
+expect texture_of([cooked(-50.0, 1440)]) == Texture { mean: 36, firmest: 36, softest: 36 }
+
+// 2,318 ticks are 160.97%, and one more makes 161.04%.
+expect texture_of([cooked(50.0, 2318)])?.softest == 160
+expect texture_of([cooked(50.0, 2319)])?.softest == 161
 
 test "each verdict begins and ends where it should" {
   means: List<Doneness> = [0, 19, 20, 89, 90, 120, 121, 160, 161, 200]
   expect means.map(mean => Texture { mean, firmest: mean }.verdict().name).join(" ")
     == "crunchy crunchy chalky chalky al_dente al_dente soft soft mush mush"
   expect Texture { mean: 100, firmest: 69 }.verdict() == :patchy
+}
+
+test "mush spoils only a bowl that would be al dente" {
+  expect Texture { mean: 118, firmest: 87, softest: 160 }.verdict() == :al_dente
+
+  spoiled = Texture { mean: 118, firmest: 87, softest: 161 }.verdict()
+  expect spoiled.title == "Patchy" and spoiled.remark == "Some parts have gone to mush."
+
+  tips = Texture { mean: 110, firmest: 69, softest: 170 }.verdict()
+  expect tips.title == "Patchy" and tips.remark.starts_with("The tips")
+  expect Texture { mean: 121, firmest: 87, softest: 170 }.verdict().title == "Soft"
 }
 
 test "a batch that has gone to mush in places on a low flame isn't al dente" {
