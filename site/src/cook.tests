@@ -1,5 +1,5 @@
-import test_tabs { BrowserTab, wait }
-import ./helpers { open_camp, text_of }
+import test_tabs { BrowserTab, TestColor, css, wait }
+import ./helpers { color_at, open_camp, text_of }
 
 with test_tabs
 
@@ -24,4 +24,38 @@ test "the climb takes a minute on the cook's watch, on Play and on Fast, and non
   expect height_and_time(tab) == halfway
   wait(half_the_climb)
   expect height_and_time(tab) == on_top
+}
+
+data Sight { figures: Text, chart: Text?, colors: List<TestColor> }
+
+// What's to be seen after each of some steps, which are 12 seconds apart on the cook's watch.
+fn sights(button: Str, between_steps: Duration) -> List<Sight> {
+  tab = open_camp()
+  tab.set_frame_rate(10)
+  wait(200ms)
+  tab.click(button)
+
+  var seen = List<Sight>()
+  for step in [
+    "Summit", "Stir", "1 stone", "Heat camera", "0 stones", "Kathmandu", "Cold splash", "Base Camp",
+  ] {
+    tab.click(step)
+    wait(between_steps)
+    seen.push(Sight {
+      figures: text_of(tab, ".readings, .narrator, .control h2"),
+      chart: tab.attribute(css("polyline.boiling"), "points"),
+      colors: List.filled_by(20, i => color_at(tab, 22.0 * F64(i), 10.0 + 11.0 * F64(i))),
+    })
+  }
+
+  tab.close()
+  seen
+}
+
+test "Fast only makes the same things happen sooner" {
+  set_time_limit(120s)
+
+  (on_play, on_fast) = (sights("Play", 600ms), sights("Fast", 200ms))
+  expect on_play.any(sight => sight.figures.contains("The lid is dancing"))
+  for i, sight in on_play { expect on_fast[i] == sight }
 }
