@@ -18,7 +18,7 @@ It's written in Stet, whose pages are experimental. It has only been tried in Ch
 
 Noodles are al dente when their mean is from 90% to 120% done, and every segment is from 70% to 160%. With the right mean and a segment outside that, they're "Patchy", and earn no stamp. Bowls that were saved before there was an upper limit keep their verdicts and stamps.
 
-The cook's watch runs twenty times as fast as yours, and Fast triples that. If your device asks for less motion, the page starts paused.
+The cook's watch runs twenty times as fast as yours, and Fast triples that. Fast only makes the same things happen sooner, so the climb from the sea to the summit takes a minute on the watch at either pace. Paused, it takes three of your seconds and none on the watch. If your device asks for less motion, the page starts paused.
 
 A reload or Start again loses the pot without asking. A saved notebook that can't be read is put aside without a word: the page shows an empty one, and at the next bowl the old text is kept under "notebook.unread".
 
@@ -65,6 +65,7 @@ These hold for every method of a pot, including any that's added later, in [pot.
 - how noodles slump, that a bent one springs back less the longer it has cooked, and that an overcooked one moves exactly as a limp one does;
 - that a served bowl is drawn at least half as bent as its noodles were in the pot;
 - that the boil comes sooner higher up, and the noodles take longer;
+- that the same steps give the same pot on Play and on Fast, and that a climb keeps time with the watch;
 - that the lid's picture stays shut over weak steam and tilts the right way, and that steam puffs only from a raised edge;
 - the layout, in windows from 320 by 200 pixels up;
 - the controls, the figures, the chart and other samples of the canvas's pixels.

@@ -100,15 +100,19 @@ pub fn pass_time(seconds: F64) {
   @spare_seconds += min(seconds, longest_frame)
   while @spare_seconds >= space.tick {
     @spare_seconds -= space.tick
-    if @pot.altitude != @destination {
-      @pot.carry_to(mountain.walk(@pot.altitude, @destination, stride))
-    }
-
+    if @pace == :paused { take_stride() }
     for _ in 0..@pace.ticks { pass_tick() }
   }
 }
 
+fn take_stride() {
+  if @pot.altitude != @destination {
+    @pot.carry_to(mountain.walk(@pot.altitude, @destination, stride))
+  }
+}
+
 fn pass_tick() {
+  take_stride()
   events = @pot.advance(hands.next_spoon_goal())
   @diary.note(events)
   @effects.advance(@pot, events)
