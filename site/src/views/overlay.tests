@@ -79,3 +79,42 @@ test "on a small phone, the burner, the pot and the goal can all be seen" {
     expect tab.count(css("canvas.over-stove")) == 1
   }
 }
+
+type Telling = paused | warming | held_down
+
+// These include the least of each layout, and those on each side of a change of layout.
+const windows = [
+  (320, 568), (360, 640), (390, 844), (568, 568), (760, 800), (761, 1024), (568, 320), (599, 400),
+  (600, 320), (600, 599), (844, 390), (1010, 521), (1280, 600), (1920, 320),
+]
+
+test "in any window from a small phone's up, no words hide the pot, whatever the narrator says" {
+  set_time_limit(240s)
+
+  telling = each(Telling.all)
+  tab = open_camp()
+  tab.type("Position", "50")
+  match telling {
+    :paused => tab.click("Pause")
+    :warming => {
+      tab.type("Flame", "5")
+      tab.click("Start again with cold water")
+    }
+    :held_down => hold_the_lid_down(tab)
+  }
+
+  for (width, height) in windows {
+    look_through(tab, width, height)
+    expect (text_of(tab, ".narrator") == longest_words) == (telling == :held_down)
+    cookware = find_cookware(tab)
+    expect_in_full_view(tab, cookware, height)
+
+    // The pot doesn't make room by shrinking to nothing, or by moving as the words change.
+    expect cookware.height >= 150.0
+    tab.click("Heat camera")
+    look_through(tab, width, height)
+    expect find_cookware(tab) == cookware
+    expect_in_full_view(tab, cookware, height)
+    tab.click("Heat camera")
+  }
+}
