@@ -67,7 +67,7 @@ These hold for every method of a pot, including any that's added later, in [pot.
 - that the boil comes sooner higher up, and the noodles take longer;
 - that the same steps give the same pot on Play and on Fast, and that a climb keeps time with the watch;
 - that the lid's picture stays shut over weak steam and tilts the right way, and that steam puffs only from a raised edge;
-- the layout, in windows from 320 by 200 pixels up;
+- the layout, in windows from 320 by 200 pixels up. From 320 by 568 upright and 568 by 320 sideways, the goal is shown, and no words or scale lie over the pot or the burner. The picture shrinks or shifts to leave them room;
 - the controls, the figures, the chart and other samples of the canvas's pixels.
 
 The sound is only tested not to break the page, and nobody has listened to it. Measured by hand, the hardest boil peaks at about a third of full volume.

@@ -21,28 +21,24 @@ h2 { font-family: var(--font-heading) }
 /* This shades the top of the sky, so that the title can be read against a cloud. */
 .stage::before { content: ""; position: absolute; inset: 0 0 auto; height: 24%; background: linear-gradient(rgb(12 44 104 / 0.62), transparent); pointer-events: none }
 
-.masthead {
-  position: absolute;
-  inset: 1.1rem 1.25rem auto;
-  display: flex;
-  justify-content: space-between;
-  align-items: start;
-  gap: 1rem;
-  color: #fff;
-  pointer-events: none;
-}
-.masthead hgroup { text-shadow: 0 1px 2px rgb(10 30 70 / 0.55), 0 0 14px rgb(10 30 70 / 0.4) }
+/* The camera keeps the pot and the burner in the clearing, between the masthead and the footlights. */
+.overlay { position: absolute; inset: 1.1rem 1.25rem 1rem; display: flex; flex-direction: column; pointer-events: none }
+.clearing { flex: 1; min-height: 4rem; margin-block: 1px }
+
+.masthead { display: grid; grid-template-columns: minmax(0, 1fr) auto; align-items: start; column-gap: 1rem; color: #fff }
+.masthead hgroup, .goal { text-shadow: 0 1px 2px rgb(10 30 70 / 0.55), 0 0 14px rgb(10 30 70 / 0.4) }
 .masthead h1 { margin: 0; font-size: clamp(1.05rem, 3.9cqw, 2.4rem); line-height: 1.1; color: inherit }
 .masthead p { margin: 0.3rem 0 0; font-size: 0.95rem; color: inherit }
 .masthead .goal { margin: 0 }
 
-.readings { display: flex; gap: 1.2rem; margin: 0; padding: 0.55rem 1rem; border-radius: 14px; background: var(--glass) }
+.readings { grid-area: 1 / 2 / 3; display: flex; gap: 1.2rem; margin: 0; padding: 0.55rem 1rem; border-radius: 14px; background: var(--glass) }
 .readings dt { font-size: 0.75rem; color: #cfdaf0 }
 .readings dd { margin: 0; min-width: 4.1em; font-size: 1.35rem; font-weight: 650; font-variant-numeric: tabular-nums; white-space: nowrap }
 #boils { color: #ffc48a }
 
-.footlights { position: absolute; inset: auto 1.25rem 1rem; display: flex; justify-content: space-between; align-items: end; gap: 0.75rem; pointer-events: none }
-.narrator { margin: 0; padding: 0.6rem 1rem; border-radius: 14px; background: var(--glass); color: #fff; font-size: 0.95rem; transition: background 0.3s }
+/* It has room for the narrator's longest words, so that the pot stays still as they change. */
+.footlights { --lines: 2; --padding: 0.6rem; display: flex; justify-content: space-between; align-items: end; gap: 0.75rem; min-height: calc(var(--lines) * 1lh + 2 * var(--padding)); font-size: 0.95rem; line-height: 1.3 }
+.narrator { margin: 0; padding: var(--padding) 1rem; border-radius: 14px; background: var(--glass); color: #fff; transition: background 0.3s }
 .heat-scale { flex: none; width: min(15rem, 36%); border-radius: 12px; background: var(--glass); fill: #fff; font-size: 5.5px; text-anchor: middle }
 .narrator.ready { background: #1f7a3d; font-weight: 650 }
 
@@ -140,24 +136,38 @@ h2 { font-family: var(--font-heading) }
 
 /* On a phone the picture stays at the top, and the controls scroll under it. */
 @media (max-width: 760px) and (orientation: portrait) {
-  html { scroll-padding-top: min(56dvh, 125vw) }
-  .stage { z-index: 1; height: min(56dvh, 125vw) }
+  html { --stage-height: min(clamp(56dvh, 22rem, 62dvh), 125vw); scroll-padding-top: var(--stage-height) }
+  .stage { z-index: 1; height: var(--stage-height) }
 }
 
 /* A window that's both narrow and low has no room to keep the picture in sight, so it scrolls away.
    A finger on the picture stirs, so the margins leave somewhere to scroll by. */
 @media (width < 600px) and (orientation: landscape) {
-  .stage { position: relative; height: 22rem; margin-inline: 1.4rem }
+  .stage { position: relative; height: clamp(20rem, 100dvh, 22rem); margin-inline: 1.4rem }
 }
 
 @container (max-width: 640px) or (max-height: 520px) {
-  .masthead { inset: 0.6rem 0.7rem auto }
+  .overlay { inset: 0.6rem 0.5rem 0.4rem }
+  .masthead { column-gap: 0.4rem; padding-inline: 0.2rem }
   .masthead h1 { font-size: clamp(0.85rem, 4.4cqw, 1.2rem) }
-  .masthead .goal { display: none }
-  .masthead p { font-size: 0.72rem }
-  .footlights { inset: auto 0.5rem 0.4rem }
-  .narrator { padding: 0.3rem 0.6rem; font-size: 0.75rem }
+  .masthead p { margin-top: 0.15rem; font-size: 0.72rem; line-height: 1.25 }
+  .footlights { --padding: 0.3rem; gap: 0.4rem; font-size: 0.75rem }
+  .narrator { padding-inline: 0.6rem }
+  .heat-scale { max-width: 12rem }
   .readings { gap: 0.5rem; padding: 0.3rem 0.6rem }
   .readings dt { font-size: 0.65rem }
   .readings dd { font-size: 0.92rem }
+}
+
+@container (max-width: 430px) {
+  .readings { grid-row: 1 }
+  .goal { grid-column: 1 / -1 }
+  .footlights { --lines: 3 }
+}
+
+/* A picture this low has too little room between the words, so they lie over it. */
+@container (height < 280px) {
+  .clearing { position: absolute; inset: -0.6rem 0 -0.4rem }
+  .footlights { margin-top: auto }
+  .goal { display: none }
 }

@@ -5,17 +5,20 @@ import ../pot/diary { Mood }
 import ../scene/color
 
 pub view Overlay() {
-  <header class="masthead">
-    <hgroup>
-      <h1>"The Mountain Noodle Pot"</h1>
-      <p>"Drag to stir, or to slide the burner."</p>
+  <div class="overlay">
+    <header class="masthead">
+      <hgroup>
+        <h1>"The Mountain Noodle Pot"</h1>
+        <p>"Drag to stir, or to slide the burner."</p>
+      </hgroup>
       <p class="goal">"Cook the noodles al dente at all five camps."</p>
-    </hgroup>
-    <Readings/>
-  </header>
-  <div class="footlights">
-    <Narrator/>
-    if options.shows_heat { <HeatScale/> }
+      <Readings/>
+    </header>
+    <div class="clearing"></div>
+    <div class="footlights">
+      <Narrator/>
+      if options.shows_heat { <HeatScale/> }
+    </div>
   </div>
 }
 

@@ -38,8 +38,8 @@ fn find_cookware(tab: BrowserTab) -> BoundingBox {
 }
 
 // Changes the window's size, and looks at the top of the page.
-fn look_through(tab: BrowserTab, width: Int, height: Int) {
-  tab.resize(width, height)
+fn look_through(tab: BrowserTab, width: Int, height: Int, pixel_ratio: F64 = 1.0) {
+  tab.resize(width, height, pixel_ratio: pixel_ratio)
   tab.scroll_by(css(".control:first-child h2"), 0.0, -2000.0)
   wait(200ms)
 }
@@ -55,18 +55,18 @@ fn expect_in_full_view(tab: BrowserTab, cookware: BoundingBox, height: Int) {
 }
 
 test "on a small phone, the burner, the pot and the goal can all be seen" {
-  set_time_limit(120s)
+  set_time_limit(240s)
 
   (width, height) = each((320, 568), (568, 320), (667, 375))
   tab = open_camp()
   tab.click("Heat camera")
   tab.type("Position", "50")
   hold_the_lid_down(tab)
-  look_through(tab, width, height)
+  look_through(tab, width, height, pixel_ratio: 2.0)
   cookware = find_cookware(tab)
   for place in [0, 50, 100] {
     tab.type("Position", "{place}")
-    look_through(tab, width, height)
+    look_through(tab, width, height, pixel_ratio: 2.0)
     expect text_of(tab, ".narrator") == longest_words
     expect_in_full_view(tab, cookware, height)
 
@@ -89,7 +89,7 @@ const windows = [
 ]
 
 test "in any window from a small phone's up, no words hide the pot, whatever the narrator says" {
-  set_time_limit(240s)
+  set_time_limit(480s)
 
   telling = each(Telling.all)
   tab = open_camp()

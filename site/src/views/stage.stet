@@ -1,11 +1,12 @@
 // The canvas, and the loop that keeps it moving.
 import browser
+import page
 import ../cook
 import ../hands { Zone }
 import ../options
 import ../pot/field
 import ../pot/space { Vector }
-import ../scene/camera { Camera }
+import ../scene/camera { Camera, Clearing }
 import ../scene/scene { Shot }
 
 // More pixels than this to each of the page's cost time, and add little.
@@ -31,7 +32,16 @@ pub view Stage() {
 }
 
 fn point_of(event: PointerEvent) -> Vector {
-  Camera(event.width, event.height).point_at(event.x, event.y)
+  camera_for(event.width, event.height).point_at(event.x, event.y)
+}
+
+// The styles leave a clearing between the words. This measures it in the same pixels as `height`.
+fn camera_for(width: F64, height: F64) -> Camera {
+  picture = page.rect(".stage") else panic("the page has no stage")
+  clear = page.rect(".clearing") else panic("the overlay has no clearing")
+  scale = height / max(picture.height, 1.0)
+  top = (clear.y - picture.y) * scale
+  Camera(width, height, Clearing { top, bottom: top + clear.height * scale })
 }
 
 fn animate(canvas: HTMLCanvasElement) {
@@ -60,5 +70,5 @@ fn fit(canvas: HTMLCanvasElement) -> Camera {
     canvas.height = height
   }
 
-  Camera(F64(width), F64(height))
+  camera_for(F64(width), F64(height))
 }
