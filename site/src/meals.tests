@@ -159,3 +159,24 @@ test "a bowl counts for where it was carried while time was paused" {
   tab.click("Serve")
   expect text_of(tab, "dialog .muted") == "0% done, after 0:00 between 0 and 3,440 m"
 }
+
+fn camp_named(tab: BrowserTab) -> Text { text_of(tab, "#counts-for") }
+
+test "the noodles' control names the camp that they count for, and how to cook for a higher one" {
+  tab = open_camp()
+  tab.click("Pause")
+  expect camp_named(tab) == "Counts for Seashore."
+  tab.click("Summit")
+  expect camp_named(tab) == "Counts for Seashore. Start again to cook for Summit."
+  wait(3s)
+  expect camp_named(tab) == "Counts for Seashore. Start again to cook for Summit."
+  tab.click("Start again with cold water")
+  expect camp_named(tab) == "Counts for Summit."
+
+  tab.type("Altitude", "3439")
+  expect camp_named(tab) == "Counts for Summit."
+  wait(2s)
+  expect camp_named(tab) == "Counts for Kathmandu."
+  tab.click("Serve")
+  expect camp_named(tab) == ""
+}
