@@ -180,3 +180,53 @@ test "the noodles' control names the camp that they count for, and how to cook f
   tab.click("Serve")
   expect camp_named(tab) == ""
 }
+
+table camp_at(altitude: Int) -> Str {
+  0..=1399    => "Seashore"
+  1400..=3439 => "Kathmandu"
+  3440..=5363 => "Namche"
+  5364..=8848 => "Base Camp"
+  else        => "Summit"
+}
+
+// The lowest altitude in the newest bowl's entry, such as "0:00 between 1,399 and 5,364 m".
+fn lowest_of_last_bowl(tab: BrowserTab) -> Int {
+  entry = text_of(tab, ".bowls li:first-child small")
+  entry.words().list()[2].replace(",", "").to_int() else panic("the bowl has no altitude")
+}
+
+// A second isn't enough for the longer carries, so some bowls are served on the way.
+test "wherever the pot goes, the camp that's named is the one that its bowl counts for" {
+  set_time_limit(240s)
+
+  start = each(0, 3439, 5364, 8849)
+  tab = open_camp()
+  tab.click("Pause")
+  for (first, then) in [(1399, 1400), (8849, 3440), (0, 8849), (5363, 8848)] {
+    tab.type("Altitude", "{start}")
+    tab.click("Start again with cold water")
+    for altitude in [first, then] {
+      tab.type("Altitude", "{altitude}")
+      wait(1s)
+    }
+
+    named = camp_named(tab)
+    tab.click("Serve")
+    tab.press("escape")
+    lowest = lowest_of_last_bowl(tab)
+    counted = "Counts for {camp_at(lowest)}."
+    if then > lowest and camp_at(then) != camp_at(lowest) {
+      expect named == "{counted} Start again to cook for {camp_at(then)}."
+    } else {
+      expect named == counted
+    }
+
+    // A new bundle counts from where it goes in, and starting again keeps its promise.
+    expect camp_named(tab) == ""
+    tab.click("Add noodles")
+    here = text_of(tab, "#height").replace(",", "").cut(' ').0.to_int() else panic("no height")
+    expect camp_named(tab).starts_with("Counts for {camp_at(here)}.")
+    tab.click("Start again with cold water")
+    expect camp_named(tab) == "Counts for {camp_at(then)}."
+  }
+}
