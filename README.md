@@ -14,7 +14,7 @@ It's written in Stet, whose pages are experimental. It has only been tried in Ch
 - **Drag in the water** to stir, and **drag the burner** to slide it. The Stir button and the Position slider do the same from a keyboard.
 - **Pick a camp,** or move the Altitude slider, and the pot is carried there.
 - **Put stones on the lid,** throw in a cold splash, or look through the heat camera.
-- **Serve the noodles al dente** to earn a camp's stamp. A bowl counts for the lowest place that it has been, even while time was paused. The stamps and the last twelve bowls are kept in your browser.
+- **Serve the noodles al dente** to earn a camp's stamp. A bowl counts for the lowest place that it has been, even while time was paused. The noodles' control names that camp, and says so if starting again would count for a higher one. The stamps and the last twelve bowls are kept in your browser.
 
 Noodles are al dente when their mean is from 90% to 120% done, and every segment is from 70% to 160%. With the right mean and a segment outside that, they're "Patchy", and earn no stamp. Bowls that were saved before there was an upper limit keep their verdicts and stamps.
 
@@ -47,6 +47,7 @@ These hold for every method of a pot, including any that's added later, in [pot.
 
 - Only the Serve button takes noodles out of the pot. After the opening pot, only Start again and the Next or Try again button under a bowl make a new one. These two are in [app.stet](site/src/app.stet), and cover every handler, including any that's added later.
 - The notebook only records a bowl that has just been taken from the pot, with that pot's texture and lowest altitude. No handler can write its stamps or make an empty one.
+- A served bowl counts for the camp that the pot gave for its noodles. Showing that camp, and the offer to start again, are only tested.
 - Every picture is given the pot's own lid, bubbles and noodles, and no others. It places each end of the lid at that edge's height, whatever the steam is doing. It paints a bubble at its own radius, and traces all 24 segments of a noodle.
 - No index, range or whole-number sum in the page's own code can fail, apart from three 64-bit counts of ticks.
 

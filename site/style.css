@@ -53,6 +53,8 @@ h2 { font-family: var(--font-heading) }
 .control .segmented { display: flex }
 .control .segmented button { flex: 1 }
 .control [type="range"] { width: 100%; margin: 0 }
+#counts-for { min-height: 1lh; margin: 0; font-size: 0.78rem; line-height: 1.2 }
+#counts-for strong { color: var(--primary-text); font-weight: 600 }
 .switches { display: grid; grid-template-columns: 1fr 1fr; gap: 0.5rem; padding-block: 0.2rem }
 .buttons { display: grid; grid-template-columns: 1fr 1fr; gap: 0.5rem }
 

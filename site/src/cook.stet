@@ -81,6 +81,9 @@ pub fn take_bowl() -> Bowl? {
       and bowl.journey.lowest == old @pot.journey.lowest
   }
 
+  // The camp that the pot names is the one that its bowl counts for.
+  claim result?.camp() == (old @pot).camp()
+
   Bowl { texture: try tasting.texture_of(@pot.take_noodles()), journey: @pot.journey }
 }
 

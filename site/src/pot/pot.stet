@@ -4,7 +4,7 @@ import ./bubble { Bubble, Pop }
 import ./burner { Burner }
 import ./flow { Flow }
 import ./lid { Lid, Stones }
-import ./mountain { Altitude }
+import ./mountain { Altitude, Camp }
 import ./noodle { Noodle }
 import ./notebook { Journey }
 import ./space { Vector, vector }
@@ -97,6 +97,11 @@ pub fn Pot.new(altitude: Altitude, burner: Burner, temperature: F64, seed: Int) 
 }
 
 pub fn Pot.boiling_point(self) -> F64 { mountain.boiling_point(@altitude) }
+
+// The camp that the noodles would count for if they were served now.
+pub fn Pot.camp(self) -> Camp? {
+  if @noodles.is_empty() { none } else { mountain.camp_reached(@journey.lowest) }
+}
 
 pub fn Pot.carry_to(edit self, altitude: Altitude) {
   claim @altitude == altitude

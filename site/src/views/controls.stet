@@ -3,6 +3,7 @@ import icons { Icon }
 import ../cook
 import ../hands
 import ../meals
+import ../pot/mountain { camp_reached }
 import ../pot/tasting { least_al_dente, most_al_dente }
 import ../pot/watch
 import ./lid_controls { LidControls }
@@ -65,6 +66,7 @@ view NoodleControls() {
       </span>
     </h2>
     <Doneness/>
+    <CountsFor/>
     <div class="buttons">
       <button id="stir" on.click={hands.stir()}><Icon name={icons.rotate_cw}/>"Stir"</button>
       <button on.click={cook.splash()}><Icon name={icons.droplets}/>"Cold splash"</button>
@@ -74,6 +76,20 @@ view NoodleControls() {
       <Serve/>
     </div>
   </section>
+}
+
+// Starting again sets a new pot down where this one is heading.
+view CountsFor() {
+  live fresh_camp = camp_reached(cook.destination)
+
+  <p id="counts-for">
+    if cook.pot.camp() is some(camp) {
+      "Counts for {camp.title}."
+      if @fresh_camp.altitude > camp.altitude {
+        " " <strong>"Start again to cook for {@fresh_camp.title}."</strong>
+      }
+    }
+  </p>
 }
 
 view Serve() {
