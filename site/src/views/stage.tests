@@ -102,3 +102,14 @@ test "the lid is drawn tilting up at the burner's end, where most of the steam c
 
   expect toward_burner >= 5 and toward_burner > 2 * away
 }
+
+test "a lid that's up with less push than weight is said to be falling" {
+  set_time_limit(120s)
+
+  tab = open_camp()
+  tab.click("Summit")
+  wait(5s)
+  tab.set_frame_rate(60)
+  expect becomes_true(3s, () => lid_is_up(tab) and number_in(tab, "#lid") < 300.0)
+  expect text_of(tab, "#lid").ends_with(" g of push, 300 g of weight, so it's falling")
+}
