@@ -1,18 +1,22 @@
 // The contest between the steam and the lid, and the stones that can settle it.
 import ../cook
-import ../pot/lid { most_stones }
+import ../pot/lid { Lid, most_stones }
 
 // The gauge ends at this many milligrams.
 const full_scale = 800_000
 
 fn percent(force: Int) -> F64 { min(100.0 * F64(force) / F64(full_scale), 100.0) }
 
+fn figures(lid: Lid) -> Text {
+  "{lid.push / 1000} g of push, {lid.weight() / 1000} g of weight"
+}
+
 pub view LidControls() {
   live push = cook.pot.lid.push
   live weight = cook.pot.lid.weight()
 
   <section class="control" aria-label="The lid">
-    <h2>"Lid" <span id="lid">"{@push / 1000} g of push, {@weight / 1000} g of weight"</span></h2>
+    <h2>"Lid" <span id="lid">{figures(cook.pot.lid)}</span></h2>
     <div class="gauge steam" aria-hidden="true">
       <span class="level" style.width="{percent(@push)}%"></span>
       <span class="mark" style.left="{percent(@weight)}%">"lifts"</span>
