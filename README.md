@@ -13,7 +13,7 @@ It's written in Stet, whose pages are experimental. It has only been tried in Ch
 
 - **Drag in the water** to stir, and **drag the burner** to slide it. The Stir button and the Position slider do the same from a keyboard.
 - **Pick a camp,** or move the Altitude slider, and the pot is carried there.
-- **Put stones on the lid,** throw in a cold splash, or look through the heat camera.
+- **Put stones on the lid,** throw in a cold splash, or look through the heat camera. Whenever the lid is up and the push doesn't exceed its weight, its figures add "so it's falling". They're rounded down to whole grams, so a lid can rise while they read the same.
 - **Serve the noodles al dente** to earn a camp's stamp. A bowl counts for the lowest place that it has been, even while time was paused. The noodles' control names that camp, and says so if starting again would count for a higher one. The stamps and the last twelve bowls are kept in your browser.
 
 Noodles are al dente when their mean is from 90% to 120% done, and every segment is from 70% to 160%. With the right mean and a segment outside that, they're "Patchy", and earn no stamp. Bowls that were saved before there was an upper limit keep their verdicts and stamps.

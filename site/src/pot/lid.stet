@@ -56,6 +56,8 @@ pub fn Lid.is_open(self) -> Bool {
   @left > 0 or @right > 0
 }
 
+pub fn Lid.is_falling(self) -> Bool { @is_open() and @push <= @weight() }
+
 pub fn Lid.is_venting(self) -> Bool { max(@left, @right) > lip }
 
 pub fn Lid.set_stones(edit self, stones: Stones) { @stones = stones }

@@ -8,7 +8,8 @@ const full_scale = 800_000
 fn percent(force: Int) -> F64 { min(100.0 * F64(force) / F64(full_scale), 100.0) }
 
 fn figures(lid: Lid) -> Text {
-  "{lid.push / 1000} g of push, {lid.weight() / 1000} g of weight"
+  forces = "{lid.push / 1000} g of push, {lid.weight() / 1000} g of weight"
+  if lid.is_falling() { "{forces}, so it's falling" } else { forces }
 }
 
 pub view LidControls() {

@@ -21,3 +21,23 @@ test "the figures explain every lid that's up, and only call one falling if it i
     }
   }
 }
+
+fn after_a_puff(steam: u32, ticks: Int) -> Lid {
+  var lid = Lid()
+  lid.catch_steam(steam, :left)
+  for _ in 0..ticks { _ = lid.advance() }
+  lid
+}
+
+test "only a raised lid with no more push than weight is falling" {
+  (gasping, shut, rising) =
+    (after_a_puff(449_000, 5), after_a_puff(123_000, 1), after_a_puff(361_000, 1))
+  expect gasping.is_open() and not shut.is_open() and rising.is_open()
+  expect figures(gasping) == "119 g of push, 300 g of weight, so it's falling"
+  expect figures(shut) == "119 g of push, 300 g of weight"
+  expect figures(rising) == "350 g of push, 300 g of weight"
+
+  tied = after_a_puff(318_845, 2)
+  expect tied.push == tied.weight()
+  expect figures(tied) == "300 g of push, 300 g of weight, so it's falling"
+}
