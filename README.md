@@ -33,6 +33,8 @@ These hold for every method of a pot, including any that's added later, in [pot.
 - **Noodles.** Every noodle keeps its 24 segments, and no segment ever loses softness. At each tick, a segment softens by an amount that depends only on the temperature where it is, until it's mush, and nothing else softens it. Only `take_noodles` removes any, and it removes them all. Only `add_noodles` puts any in: 14 dry ones, and only into an empty pot.
 - **The journey.** The pot keeps the lowest and highest altitude that it has been at since the noodles went in, even while time is paused.
 
+No function at all, method or not, can leave a pot with some of its 14 noodles but not the rest.
+
 ### Proved of its parts
 
 - A softer segment never has more stiffness, and has none from a third of the way to al dente. The steps that straighten, drift and confine a noodle are given its segments' own stiffness. What they do with it is only tested.

@@ -30,6 +30,9 @@ pub type Pot {
   pub readonly spoon: Spoon,
   rng: Rng,
 }
+  // The bundle is whole or gone. Unlike the claims below, this binds plain functions too.
+  claim @noodles.is_empty() or @noodles.size == 14
+
   // The brief's three rules hold across everything that can be done to a pot.
   claim every method { bubbles_grew_fairly(old self, self) }
   claim every method { lid.lifted_fairly(old @lid, @lid) }
