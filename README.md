@@ -6,7 +6,7 @@ It's written in Stet, whose pages are experimental. It has only been tried in Ch
 
     stet run --watch    # serves it at http://127.0.0.1:8080, and needs Node 22.15 or later
     stet prove          # proves the claims
-    stet test           # runs the tests, and needs Chromium
+    stet test           # runs the tests, and needs Chromium. With --scripts, the bench's too
     stet release        # writes the site to site/dist
 
 ## How to use it
@@ -58,10 +58,11 @@ No function at all, method or not, can leave a pot with some of its 14 noodles b
 - They're about calls that return. They don't rule out a panic inside Stet's libraries, or an error from the browser.
 - Those about the page rely on Stet's model of pages, which is experimental.
 - They end at the calls to our own drawing helpers. No claim covers what's done with the canvas's pen, or the pixels.
-- Code in cook.stet or meals.stet could keep a copy of the pot or the notebook and put it back later, and a task could make the opening pot or an empty notebook again. A function in pot.stet or notebook.stet that isn't a method could change one freely, and any code could write to the browser's storage. None of these happens today. A test works the page's controls over half-cooked noodles, to see that only serving and starting again set them back.
+- Code in cook.stet or meals.stet could keep a copy of the pot or the notebook and put it back later, and a task could make the opening pot or an empty notebook again. A function in pot.stet or notebook.stet that isn't a method could change one in ways that no method may, and any code could write to the browser's storage. None of these happens today. A test works the page's controls over half-cooked noodles, to see that only serving and starting again set them back.
 
 ### Only tested
 
+- the three rules on the pot that the running page holds, whatever code changes it: at every camp, through a boil, as each control is worked;
 - that the boiling point is within 0.2 °C of the textbook's, at every meter;
 - working out the temperature at a point, and finding a segment's middle, which the claims share with the code;
 - how the water flows and heats, and that bubbles do form;
@@ -90,5 +91,7 @@ The sound is only tested not to break the page, and nobody has listened to it. M
 | scene/ | The drawing on the canvas, and effects that are only for show |
 | views/ | The markup |
 | cook, hands, meals, noises, options | The page's state |
+
+A page test can't read the page's vars, so [test/bench.sh](test/bench.sh) copies the page, adds the views in test/bench, and runs their tests there. None of that ships.
 
 The page uses Stet's look, icons and dialog. It leaves out extra/data_table, since the bowls are a short list of pictures with nothing to sort, and toasts, since a verdict needs a picture and two buttons. With no icon-only buttons or shortcuts, it has no use for tooltips or widgets/shortcuts.

@@ -1,0 +1,20 @@
+#!/bin/sh
+# A page test can only open site/src/app.stet, and can't read its vars. So this copies the page,
+# adds the views in test/bench to the copy, and runs their tests there.
+set -eu
+
+copy=$(mktemp -d)
+trap 'rm -rf "$copy"' EXIT
+
+mkdir -p "$copy/site/src/bench"
+cp package.stet "$copy"
+cp -R site/index.html site/style.css site/src "$copy/site"
+cp test/bench/witness.* "$copy/site/src/bench"
+awk '
+  $0 == "import ./cook" { print "import ./bench/witness" }
+  $0 == "  </main>" { print "    <witness.Witness/>" }
+  { print }
+' site/src/app.stet > "$copy/site/src/app.stet"
+
+cd "$copy"
+stet test site/src/bench
