@@ -70,6 +70,7 @@ No function at all, method or not, can leave a pot with some of its 14 noodles b
 - that a served bowl is drawn at least half as bent as its noodles were in the pot;
 - that the boil comes sooner higher up, and the noodles take longer;
 - that the same steps give the same pot on Play and on Fast, and that a climb keeps time with the watch;
+- that a bubble's pixels reach its radius and stop within a unit of it, and that each plain shape and a noodle are drawn at their given sizes;
 - that the lid's picture stays shut over weak steam and tilts the right way, and that steam puffs only from a raised edge;
 - the layout, in windows from 320 by 200 pixels up. From 320 by 568 upright and 568 by 320 sideways, the goal is shown, and no words or scale lie over the pot or the burner. The picture shrinks or shifts to leave them room;
 - the controls, the figures, the chart and other samples of the canvas's pixels.
@@ -92,6 +93,6 @@ The sound is only tested not to break the page, and nobody has listened to it. M
 | views/ | The markup |
 | cook, hands, meals, noises, options | The page's state |
 
-A page test can't read the page's vars, so [test/bench.sh](test/bench.sh) copies the page, adds the views in test/bench, and runs their tests there. None of that ships.
+A page test can't read the page's vars or draw one thing by itself, so [test/bench.sh](test/bench.sh) copies the page, adds the views in test/bench, and runs their tests there. None of that ships.
 
 The page uses Stet's look, icons and dialog. It leaves out extra/data_table, since the bowls are a short list of pictures with nothing to sort, and toasts, since a verdict needs a picture and two buttons. With no icon-only buttons or shortcuts, it has no use for tooltips or widgets/shortcuts.

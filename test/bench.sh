@@ -1,6 +1,6 @@
 #!/bin/sh
-# A page test can only open site/src/app.stet, and can't read its vars. So this copies the page,
-# adds the views in test/bench to the copy, and runs their tests there.
+# A page test can only open site/src/app.stet, and can't read its vars or draw one thing by itself.
+# So this copies the page, adds the views in test/bench to the copy, and runs their tests there.
 set -eu
 
 copy=$(mktemp -d)
@@ -9,10 +9,10 @@ trap 'rm -rf "$copy"' EXIT
 mkdir -p "$copy/site/src/bench"
 cp package.stet "$copy"
 cp -R site/index.html site/style.css site/src "$copy/site"
-cp test/bench/witness.* "$copy/site/src/bench"
+cp test/bench/easel.* test/bench/witness.* "$copy/site/src/bench"
 awk '
-  $0 == "import ./cook" { print "import ./bench/witness" }
-  $0 == "  </main>" { print "    <witness.Witness/>" }
+  $0 == "import ./cook" { print "import ./bench/easel\nimport ./bench/witness" }
+  $0 == "  </main>" { print "    <witness.Witness/>\n    <easel.Easel/>" }
   { print }
 ' site/src/app.stet > "$copy/site/src/app.stet"
 
