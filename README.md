@@ -33,7 +33,7 @@ These hold for every method of a pot, including any that's added later, in [pot.
 - **Noodles.** Every noodle keeps its 24 segments, and no segment ever loses softness. At each tick, a segment softens by an amount that depends only on the temperature where it is, until it's mush, and nothing else softens it. Only `take_noodles` removes any, and it removes them all. Only `add_noodles` puts any in: 14 dry ones, and only into an empty pot.
 - **The journey.** The pot keeps the lowest and highest altitude that it has been at since the noodles went in, even while time is paused.
 
-No function at all, method or not, can leave a pot with some of its 14 noodles but not the rest.
+Whatever function changes it, method or not, a pot has 14 noodles or none.
 
 ### Proved of its parts
 
@@ -43,7 +43,7 @@ No function at all, method or not, can leave a pot with some of its 14 noodles b
 - Noodles soften faster for each tenth of a degree from 45 to 100 °C, and not at all below that.
 - The narrator is told that the lid is dancing whenever it's up. Choosing the words for that is only tested.
 - A new notebook is empty, and nothing that's done to one loses a stamp or gives one without an al dente bowl. It keeps the latest twelve bowls, in order.
-- Recording a bowl stamps only the camp that it counts for, only if it's al dente, and never a camp above the lowest altitude in its record. A bowl that's served al dente has no segment under 70% or over 160% done, in whole percents rounded down. Working out its mean is only tested.
+- Recording a bowl stamps only the camp that it counts for, only if it's al dente, and never a camp above the lowest altitude in its record. A bowl that's served al dente has no segment under 70% or over 160% done, in whole percents rounded down. Working out its mean is only tested, and so is that its firmest and softest segments aren't reported as worse than they are.
 
 ### Proved of the page
 
@@ -73,6 +73,7 @@ No function at all, method or not, can leave a pot with some of its 14 noodles b
 - that a bubble's pixels reach its radius and stop within a unit of it, and that each plain shape and a noodle are drawn at their given sizes;
 - that the lid's picture stays shut over weak steam and tilts the right way, and that steam puffs only from a raised edge;
 - the layout, in windows from 320 by 200 pixels up. From 320 by 568 upright and 568 by 320 sideways, the goal is shown, and no words or scale lie over the pot or the burner. The picture shrinks or shifts to leave them room;
+- that the lid is said to be falling just when it's up with no more push than weight;
 - the controls, the figures, the chart and other samples of the canvas's pixels.
 
 The sound is only tested not to break the page, and nobody has listened to it. Measured by hand, the hardest boil peaks at about a third of full volume.
