@@ -18,6 +18,18 @@ It's written in Stet, whose pages are experimental. It has only been tried in Ch
 
 Noodles are al dente when their mean is from 90% to 120% done, and every segment is from 70% to 160%. With the right mean and a segment outside that, they're "Patchy", and earn no stamp. Bowls that were saved before there was an upper limit keep their verdicts and stamps.
 
+### Sticking and scorching
+
+Times are on the cook's watch, and nothing sticks or scorches while it's paused.
+
+- **Sticking.** A segment is settling while it's at least 30% done and its middle is in the lowest sixth of the water. It sticks after two unbroken minutes of that, and time above a lit flame counts double. "Above a flame" is wherever its heat reaches the floor, which is a seventh of the pot's width to each side, however low it's turned. A noodle sticks by one segment: the deepest that qualifies, then the first. That segment stays put, the rest sways, and all of it cooks as before.
+- **Scraping.** A held, moving spoon restarts the count of each segment whose middle it sweeps. If that one is stuck, the noodle is freed and all its counts restart. Nothing else frees it. A spoon that's slower than about a pixel in one of your seconds is held still. One press of Stir scrapes the whole bottom within 90 seconds, unless you take the spoon in hand. Pressing it again makes the stir go on longer.
+- **Scorching.** A stuck segment above a lit flame scorches in proportion to the flame's heat below it: in four minutes over the middle of a full flame, at any altitude. Each segment keeps its scorch, up to 100%.
+- **Serving.** With a segment at 100%, a bowl is "Scorched", however done it is. Otherwise, one that would be al dente but has a stuck noodle is "Clumped". Neither earns a stamp. Bowls that were saved before noodles could stick keep their verdicts and stamps.
+- **What you see.** A ring marks each stuck place, and a segment browns and then blackens. The noodles' control counts the stuck noodles and gives the worst scorch, rounded down. Unless time is paused, the narrator adds that they're scorched, catching or sticking, whichever applies first.
+
+### Time and saving
+
 The cook's watch runs twenty times as fast as yours, and Fast triples that. Fast only makes the same things happen sooner, so the climb from the sea to the summit takes a minute on the watch at either pace. Paused, it takes three of your seconds and none on the watch. If your device asks for less motion, the page starts paused.
 
 A reload or Start again loses the pot without asking. A saved notebook that can't be read is put aside without a word: the page shows an empty one, and at the next bowl the old text is kept under "notebook.unread".
