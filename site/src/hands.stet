@@ -1,12 +1,9 @@
 // What the cook's hands are holding. One pointer can stir while another slides the burner.
-import math { tau }
 import ./cook
 import ./pot/burner
-import ./pot/space { Vector, vector }
+import ./pot/space { Vector }
+import ./pot/stir { Stir }
 import ./scene/stove
-
-const ticks_a_turn = 66
-const turns_a_stir = 3
 
 pub type Zone = pot | stove | scenery
 
@@ -20,8 +17,7 @@ data BurnerHand { pointer: Int, offset: F64 }
 var spoon_hands: List<SpoonHand> = []
 var burner_hands: List<BurnerHand> = []
 
-// The ticks that are left of a stir that was asked for by the button.
-var stir_left = 0
+var button_stir = Stir()
 
 pub live is_holding = not (@spoon_hands.is_empty() and @burner_hands.is_empty())
 
@@ -38,7 +34,7 @@ pub fn grab(pointer: Int, point: Vector) {
     :pot => {
       cook.resume()
       @spoon_hands.push(SpoonHand { pointer, point })
-      @stir_left = 0
+      @button_stir = Stir()
     }
     :stove => {
       offset = cook.pot.burner.x() - point.x
@@ -79,15 +75,11 @@ task let_go_on_leaving {
 
 pub fn stir() {
   cook.resume()
-  @stir_left = turns_a_stir * ticks_a_turn
+  @button_stir.start()
 }
 
 // Where the spoon should head for in the coming tick, if anyone is stirring.
 pub fn next_spoon_goal() -> Vector? {
   if @spoon_hands.last() is some(hand) { return hand.point }
-  if @stir_left == 0 { return none }
-
-  @stir_left -= 1
-  angle = -tau * F64(@stir_left) / F64(ticks_a_turn)
-  vector(space.width / 2.0 + 150.0 * angle.cos(), space.depth / 2.0 + 78.0 * angle.sin())
+  @button_stir.next_goal()
 }

@@ -9,6 +9,9 @@ const bowl_radius = 22.0
 const sweep_radius = 32.0
 const top_speed = 900.0
 
+// The spoon eases toward a still hand without ever quite arriving, so this slow counts as still.
+const still_speed = 1.0
+
 // The share of the difference between its speed and the spoon's that the water takes up in a tick.
 const grip = 0.55
 
@@ -48,5 +51,12 @@ pub fn Spoon.advance(edit self, hand: Vector?, edit flow: Flow) {
 // The velocity of something at `point`, once the spoon has swept it along.
 pub fn Spoon.swept(self, point: Vector, velocity: Vector) -> Vector {
   own = @velocity else return velocity
-  if (point - @bowl).length() < sweep_radius { velocity.mix(own, 0.7) } else { velocity }
+  if @reaches(point) { velocity.mix(own, 0.7) } else { velocity }
 }
+
+// Whether it's held, moving, and near enough to sweep something at `point`.
+pub fn Spoon.scrapes(self, point: Vector) -> Bool {
+  @velocity is some(own) and own.length() > still_speed and @reaches(point)
+}
+
+fn Spoon.reaches(self, point: Vector) -> Bool { (point - @bowl).length() < sweep_radius }
