@@ -59,8 +59,8 @@ pub fn Noodle.cook(edit self, water: Water) {
 
 pub fn Noodle.drift(edit self, flow: Flow, spoon: Spoon) {
   claim @softness == old @softness
-  claim before strand.advance(_, given, _, _) { given == old @softness }
+  claim before strand.advance(_, given, _, _, _) { given == old @softness }
 
   for edit joint in @joints { joint.velocity = spoon.swept(joint.position, joint.velocity) }
-  strand.advance(edit @joints, @softness, @grain, flow)
+  strand.advance(edit @joints, @softness, @grain, flow, none)
 }

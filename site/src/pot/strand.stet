@@ -42,9 +42,16 @@ pub proof fn softer_is_never_stiffer(firmer: Softness, softer: Softness) {
   claim if firmer <= softer { stiffness_of(softer) <= stiffness_of(firmer) }
 }
 
-// Moves the joints on by a tick. `segments` has the softness of each segment between them.
-pub fn advance(edit joints: [Joint], segments: [Softness], grain: Grain, flow: Flow) {
+// Moves the joints on by a tick. `segments` has the softness of each segment between them, and the
+// one that's `stuck` doesn't move.
+pub fn advance(edit joints: [Joint], segments: [Softness], grain: Grain, flow: Flow, stuck: Size?) {
   require joints.size == segments.size + 1, not segments.is_empty()
+  require (stuck else 0) < segments.size
+
+  claim if stuck is some(i) {
+    identical(joints[i].position, old joints[i].position)
+      and identical(joints[i + 1].position, old joints[i + 1].position)
+  }
 
   // Every force that depends on stiffness is given that of the segment which it acts on.
   claim before straighten(_, given, _) { identical(given, segments.map(stiffness_of)[..]) }
@@ -60,11 +67,13 @@ pub fn advance(edit joints: [Joint], segments: [Softness], grain: Grain, flow: F
     for span in spans { straighten(edit points, stiffness, span) }
     ripple(edit points, grain)
     keep_lengths(edit points)
+    if stuck is some(segment) { tether(edit points, joints, segment) }
     for i in 0..points.size {
       points[i] = confined(points[i], joints[i].position, stiffness[max(i - 1, 0)], grain)
     }
   }
 
+  if stuck is some(segment) { tether(edit points, joints, segment) }
   for i in 0..joints.size {
     joints[i] = Joint { position: points[i], velocity: (points[i] - joints[i].position) / tick }
   }
@@ -115,6 +124,21 @@ fn straighten(edit points: [Vector], stiffness: [F64], span: Int) {
 fn keep_lengths(edit points: [Vector]) {
   for i in 1..points.size { space_out(edit points, i - 1, i, 1.0) }
   for i in reverse 1..points.size { space_out(edit points, i - 1, i, 1.0) }
+}
+
+// Puts a stuck segment back where it was, and draws in the rest so that none of it is stretched.
+fn tether(edit points: [Vector], joints: [Joint], segment: Int) {
+  require points.size == joints.size, 0 <= segment < points.size - 1
+
+  points[segment] = joints[segment].position
+  points[segment + 1] = joints[segment + 1].position
+  for i in reverse 0..segment { points[i] = drawn_in(points[i], points[i + 1]) }
+  for i in segment + 2..points.size { points[i] = drawn_in(points[i], points[i - 1]) }
+}
+
+fn drawn_in(point: Vector, neighbor: Vector) -> Vector {
+  along = point - neighbor
+  neighbor + along.normalize_or_zero() * min(along.length(), segment_length)
 }
 
 fn ripple(edit points: [Vector], grain: Grain) {

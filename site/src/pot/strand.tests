@@ -16,7 +16,7 @@ fn bent() -> List<Joint> {
 }
 
 fn moved(take joints: List<Joint>, segments: [Softness], flow: Flow, ticks: Int) -> List<Joint> {
-  for _ in 0..ticks { advance(edit joints, segments, grain, flow) }
+  for _ in 0..ticks { advance(edit joints, segments, grain, flow, none) }
   joints
 }
 
@@ -53,4 +53,20 @@ test "an overcooked noodle drifts and settles exactly as one that has just gone 
 test "a noodle that's cooked at one end goes limp at that end alone" {
   joints = moved(bent(), evenly(0)[..12] + evenly(200)[12..], eddy(), 120)
   expect distance(joints, 0, 12) > 178.0 and distance(joints, 12, 24) < 165.0
+}
+
+test "a stuck segment stays put, and the rest sways without stretching, however it's tugged" {
+  (stuck, tug) = (each<Size>(0, 11, 23), each(0.0, 900.0))
+  (flow, start) = (eddy(), bent())
+  var joints = bent()
+  for _ in 0..120 {
+    for edit joint in joints { joint.velocity.x += tug }
+    advance(edit joints, evenly(50), grain, flow, stuck)
+    for i in stuck..=stuck + 1 { expect joints[i].position == start[i].position }
+    for i in 0..24 { expect distance(joints, i, i + 1) < 15.001 }
+  }
+
+  far_end = if stuck < 12 { 24 } else { 0 }
+  expect (joints[far_end].position - start[far_end].position).length() > 30.0
+  expect List.filled_by(24, i => distance(joints, i, i + 1)).sum() > 0.9 * 360.0
 }
