@@ -27,6 +27,9 @@ pub fn Burner.heat_at(self, x: F64) -> F64 {
   @strength() * max(0.0, 1.0 - away * away)
 }
 
+// Whether any part of a lit flame is under a spot on the floor.
+pub fn Burner.is_lit_under(self, x: F64) -> Bool { @heat_at(x) > 0.0 }
+
 test "a burner can be put back where it was" (place: Percent) {
   expect place_at(Burner { place }.x()) == place
 }

@@ -1,5 +1,7 @@
-// A noodle, each of whose segments softens by the heat where it is.
+// A noodle, each of whose segments softens by the heat where it is. It can stick to the bottom.
+import ./burner { Burner }
 import ./flow { Flow }
+import ./settling { Settled }
 import ./softness { Softness, softened }
 import ./space { Vector }
 import ./spoon { Spoon }
@@ -9,13 +11,17 @@ import ./water { Water }
 pub const segments = 24
 pub const length = F64(segments) * strand.segment_length
 
+pub type Segment = Int where 0 <= it < segments
+
 // Each segment runs from one joint to the next.
 pub type Noodle {
   pub readonly joints: List<Joint>,
   pub readonly softness: List<Softness>,
+  pub readonly stuck: Segment?,
+  settled: List<Settled>,
   grain: Grain,
 }
-  claim @softness.size == 24 and @joints.size == 25
+  claim @softness.size == 24 and @joints.size == 25 and @settled.size == 24
   claim every method { aged_fairly(old self, self) }
 
 // The brief's rule: a noodle keeps its number of segments, and none of them stiffens again.
@@ -37,11 +43,17 @@ pub spec fn felt_the_heat(before: Noodle, after: Noodle, water: Water) -> Bool {
 
 // A dry stick that runs from `foot` along `direction`, whose length is 1.
 pub fn Noodle.new(foot: Vector, direction: Vector, grain: Grain) -> Noodle {
-  claim is_dry(result)
+  claim is_dry(result) and result.stuck is none
 
   step = direction * strand.segment_length
   joints = List.filled_by(segments + 1, i => Joint { position: foot + step * F64(i) })
-  Noodle { joints, softness: List.filled(segments, 0), grain }
+  Noodle {
+    joints,
+    softness: List.filled(segments, 0),
+    stuck: none,
+    settled: List.filled(segments, 0),
+    grain,
+  }
 }
 
 pub fn Noodle.middle_of(self, segment: Int) -> Vector {
@@ -49,6 +61,8 @@ pub fn Noodle.middle_of(self, segment: Int) -> Vector {
 
   @joints[segment].position.mix(@joints[segment + 1].position, 0.5)
 }
+
+pub fn Noodle.stuck_place(self) -> Vector? { @middle_of(try @stuck) }
 
 pub fn Noodle.cook(edit self, water: Water) {
   claim felt_the_heat(old self, self, water)
@@ -62,5 +76,40 @@ pub fn Noodle.drift(edit self, flow: Flow, spoon: Spoon) {
   claim before strand.advance(_, given, _, _, _) { given == old @softness }
 
   for edit joint in @joints { joint.velocity = spoon.swept(joint.position, joint.velocity) }
-  strand.advance(edit @joints, @softness, @grain, flow, none)
+  strand.advance(edit @joints, @softness, @grain, flow, @stuck)
+}
+
+// Gives it a tick against the bottom of the pot, where it may stick or be scraped free.
+pub fn Noodle.settle(edit self, burner: Burner, spoon: Spoon) {
+  if @stuck is some(segment) {
+    if spoon.scrapes(@middle_of(segment)) {
+      @stuck = none
+      @settled.fill(0)
+    }
+
+    return
+  }
+
+  for i in 0..segments {
+    place = @middle_of(i)
+    @settled[i] = if spoon.scrapes(place) {
+      0
+    } else {
+      settling.counted(@settled[i], @softness[i], place, burner)
+    }
+  }
+
+  @stuck = @deepest_settled()
+}
+
+// The deepest segment that has settled for long enough to stick. A tie goes to the first.
+fn Noodle.deepest_settled(self) -> Segment? {
+  var deepest: Segment? = none
+  for i in 0..segments {
+    if @settled[i] < settling.ticks_to_stick { continue }
+    if deepest is some(other) and @middle_of(i).y <= @middle_of(other).y { continue }
+    deepest = i
+  }
+
+  deepest
 }

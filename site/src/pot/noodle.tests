@@ -70,3 +70,103 @@ test "each segment softens by the heat at its own middle" {
   expect noodle.softness[..4] == [0, 0, 25 * 25, 55 * 55]
   expect noodle.softness[18..21] == [505 * 505, 535 * 535, 550 * 550]
 }
+
+const no_flame = Burner { flame: 0 }
+const full_flame = Burner { flame: 100, place: 50 }
+
+// At 100 °C, 432 ticks make it just 30% done.
+fn cooked(foot: Vector, direction: Vector, ticks: Int = 432) -> Noodle {
+  var noodle = Noodle(foot, direction, Grain { floor: 0.0, wave: 0.0 })
+  water = Water(100.0)
+  for _ in 0..ticks { noodle.cook(water) }
+  noodle
+}
+
+// Its first two segments are in the lowest sixth of the water.
+fn upright_at(x: F64) -> Noodle { cooked(vector(x, 237.0), vector(0.0, -1.0)) }
+
+// Leaves it lying where it is for some seconds on the cook's watch.
+fn lie(edit noodle: Noodle, burner: Burner, seconds: Int) {
+  for _ in 0..seconds * 3 { noodle.settle(burner, Spoon {}) }
+}
+
+fn expect_to_stick_after(edit noodle: Noodle, burner: Burner, seconds: Int) {
+  for _ in 0..seconds * 3 {
+    expect noodle.stuck is none
+    noodle.settle(burner, Spoon {})
+  }
+
+  expect noodle.stuck is not none
+}
+
+fn scrape(edit noodle: Noodle, segment: Segment) {
+  noodle.settle(no_flame, Spoon { bowl: noodle.middle_of(segment), velocity: vector(90.0, 0.0) })
+}
+
+test "a segment sticks after two minutes, or after one above any part of a lit flame" {
+  // The flame's middle is at 224, and it reaches 64 to each side.
+  (x, burner, seconds) = each(
+    (20.0, full_flame, 120),
+    (288.0, full_flame, 120),
+    (224.0, no_flame, 120),
+    (224.0, full_flame, 60),
+    (287.9, full_flame, 60),
+    (160.1, Burner { flame: 1, place: 50 }, 60),
+  )
+
+  var noodle = upright_at(x)
+  expect_to_stick_after(edit noodle, burner, seconds)
+}
+
+test "with 30 seconds above the flame and the rest away from it, a segment sticks at 1:30" {
+  var noodle = upright_at(224.0)
+  lie(edit noodle, full_flame, 30)
+  expect_to_stick_after(edit noodle, Burner { flame: 100, place: 100 }, 60)
+}
+
+test "a segment that rises out of the lowest sixth at 1:50 needs two whole minutes again" {
+  var noodle = upright_at(20.0)
+  lie(edit noodle, full_flame, 110)
+  for edit joint in noodle.joints { joint.position.y -= 30.0 }
+  noodle.settle(full_flame, Spoon {})
+  for edit joint in noodle.joints { joint.position.y += 30.0 }
+  expect_to_stick_after(edit noodle, full_flame, 120)
+}
+
+test "a segment that stays at 29%, or just above the lowest sixth, never sticks" {
+  (y, ticks, sticks) = each((200.0, 432, true), (237.0, 431, false), (199.9, 2000, false))
+  var noodle = cooked(vector(10.0, y), vector(1.0, 0.0), ticks: ticks)
+  lie(edit noodle, full_flame, 600)
+  expect (noodle.stuck is not none) == sticks
+}
+
+test "of the segments that qualify together, the deepest sticks, and then the first" {
+  // Segment 10 is the first that's above the flame, and 18 is the last.
+  (slope, burner, segment) =
+    each((0.0, no_flame, 0), (0.05, no_flame, 23), (0.0, full_flame, 10), (0.05, full_flame, 18))
+
+  var noodle = cooked(vector(10.0, 210.0), vector(1.0, slope).normalize_or_zero())
+  lie(edit noodle, burner, 600)
+  expect (noodle.stuck else -1) == segment
+}
+
+test "the spoon restarts the two minutes of the segments that it sweeps, and of no others" {
+  var lying = cooked(vector(10.0, 230.0), vector(1.0, 0.0)), upright = upright_at(20.0)
+  lie(edit lying, no_flame, 110)
+  scrape(edit lying, 0)
+  lie(edit lying, no_flame, 10)
+  expect lying.stuck == 3
+
+  lie(edit upright, no_flame, 110)
+  scrape(edit upright, 0)
+  expect_to_stick_after(edit upright, no_flame, 120)
+}
+
+test "a noodle is only freed at its stuck segment, and then all its counts restart" {
+  var noodle = cooked(vector(10.0, 230.0), vector(1.0, 0.0))
+  lie(edit noodle, no_flame, 120)
+  scrape(edit noodle, 3)
+  expect noodle.stuck == 0
+  scrape(edit noodle, 2)
+  expect_to_stick_after(edit noodle, no_flame, 120)
+}

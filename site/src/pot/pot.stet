@@ -176,7 +176,7 @@ pub fn Pot.advance(edit self, hand: Vector?) -> Events {
   pops = advance_bubbles(edit @bubbles, @water, @flow, @altitude, edit @rng)
   catch_steam(edit @lid, pops, edit @rng)
   has_clanked = @lid.advance()
-  advance_noodles(edit @noodles, @water, @flow, @spoon)
+  advance_noodles(edit @noodles, @water, @flow, @burner, @spoon)
   @journey.ticks += 1
   Events { pops, has_clanked }
 }
@@ -216,11 +216,12 @@ fn catch_steam(edit lid: Lid, pops: [Pop], edit rng: Rng) {
   }
 }
 
-fn advance_noodles(edit noodles: [Noodle], water: Water, flow: Flow, spoon: Spoon) {
+fn advance_noodles(edit noodles: [Noodle], water: Water, flow: Flow, burner: Burner, spoon: Spoon) {
   claim every i in 0..noodles.size { noodle.aged_fairly(old noodles[i], noodles[i]) }
   claim every i in 0..noodles.size { noodle.felt_the_heat(old noodles[i], noodles[i], water) }
 
   for i in 0..noodles.size {
+    noodles[i].settle(burner, spoon)
     noodles[i].drift(flow, spoon)
     noodles[i].cook(water)
   }

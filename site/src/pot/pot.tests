@@ -1,6 +1,8 @@
 import random
 import ./burner { Percent }
+import ./helpers { stuck_at }
 import ./softness
+import ./stir { Stir }
 
 data Tally { bursts: Int = 0, collapses: Int = 0, clanks: Int = 0 }
 
@@ -151,4 +153,47 @@ test "half a minute of wild stirring doesn't stretch a noodle or upset the water
       expect gaps.sum().is_near(noodle.length, 0.1 * noodle.length)
     }
   }
+}
+
+fn stuck_places(pot: Pot) -> List<Vector> { pot.noodles.filter_map(noodle => noodle.stuck_place()) }
+
+// The hand takes a real second to go from one point to the other, and stays there for a moment.
+fn drag(edit pot: Pot, from: Vector, to: Vector) {
+  for i in 0..80 { _ = pot.advance(from.mix(to, min(F64(i) / 60.0, 1.0))) }
+}
+
+test "stuck noodles outlast a splash, a climb and a shallow stir, until the spoon reaches each" {
+  places = [vector(3.0, 237.0), vector(224.0, 237.0), vector(445.0, 237.0)]
+  var pot = boiling(0, 70)
+  pot.noodles = List.filled_by(14, i => stuck_at(places[i % 3].x, places[i % 3].y))
+  at_first = stuck_places(pot)
+  expect at_first.size == 14 and at_first[..3] == places
+
+  pot.splash()
+  _ = run(edit pot, 1)
+  pot.carry_to(mountain.summit)
+  _ = run(edit pot, 1)
+  drag(edit pot, vector(448.0, 0.0), vector(0.0, 0.0))
+  _ = run(edit pot, 2)
+  expect stuck_places(pot) == at_first
+
+  drag(edit pot, vector(0.0, 0.0), vector(0.0, 240.0))
+  _ = run(edit pot, 2)
+  expect stuck_places(pot) == at_first.filter(place => place != places[0])
+
+  var stir = Stir()
+  stir.start()
+  for _ in 0..270 { _ = pot.advance(stir.next_goal()) }
+  expect stuck_places(pot).is_empty()
+}
+
+test "a noodle right beside the spoon stays stuck while that's resting or held still" {
+  var pot = boiling(0, 70)
+  pot.noodles = List.filled(14, stuck_at(408.0, 215.0))
+  _ = run(edit pot, 2)
+  drag(edit pot, spoon.resting_place, spoon.resting_place)
+  expect stuck_places(pot).size == 14
+
+  drag(edit pot, spoon.resting_place, vector(400.0, 206.0))
+  expect stuck_places(pot).is_empty()
 }

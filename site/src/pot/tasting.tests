@@ -48,9 +48,9 @@ test "a batch that has gone to mush in places on a low flame isn't al dente" {
 
   var pot = Pot(0, Burner { flame: 25, place: 40 }, water.cold, 1)
   pot.add_noodles()
-  for _ in 0..7650 { _ = pot.advance(none) }
+  for _ in 0..7400 { _ = pot.advance(none) }
   texture = texture_of(pot.noodles) else panic("the noodles have gone")
-  expect texture.mean == 120 and texture.firmest == 91
-  expect pot.noodles.flat_map(noodle => noodle.softness).max().map(percent) == 162
+  expect texture.mean == 107 and texture.firmest == 72
+  expect pot.noodles.flat_map(noodle => noodle.softness).max().map(percent) == 188
   expect texture.verdict().title == "Patchy"
 }

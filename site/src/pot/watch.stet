@@ -1,6 +1,7 @@
 // The cook's watch, which runs twenty times as fast as a real one.
 
 const ticks_a_watch_second = 3
+pub const ticks_a_minute = 60 * ticks_a_watch_second
 
 pub fn seconds(ticks: Int) -> Int { ticks / ticks_a_watch_second }
 
