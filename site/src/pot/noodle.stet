@@ -1,6 +1,8 @@
-// A noodle, each of whose segments softens by the heat where it is. It can stick to the bottom.
+// A noodle, each of whose segments softens by the heat where it is. It can stick to the bottom, and
+// scorch there.
 import ./burner { Burner }
 import ./flow { Flow }
+import ./scorch { Scorch, scorched }
 import ./settling { Settled }
 import ./softness { Softness, softened }
 import ./space { Vector }
@@ -17,11 +19,12 @@ pub type Segment = Int where 0 <= it < segments
 pub type Noodle {
   pub readonly joints: List<Joint>,
   pub readonly softness: List<Softness>,
+  pub readonly scorch: List<Scorch>,
   pub readonly stuck: Segment?,
   settled: List<Settled>,
   grain: Grain,
 }
-  claim @softness.size == 24 and @joints.size == 25 and @settled.size == 24
+  claim @softness.size == 24 and @joints.size == 25 and @scorch.size == 24 and @settled.size == 24
   claim every method { aged_fairly(old self, self) }
 
 // The brief's rule: a noodle keeps its number of segments, and none of them stiffens again.
@@ -50,6 +53,7 @@ pub fn Noodle.new(foot: Vector, direction: Vector, grain: Grain) -> Noodle {
   Noodle {
     joints,
     softness: List.filled(segments, 0),
+    scorch: List.filled(segments, 0),
     stuck: none,
     settled: List.filled(segments, 0),
     grain,
@@ -79,12 +83,15 @@ pub fn Noodle.drift(edit self, flow: Flow, spoon: Spoon) {
   strand.advance(edit @joints, @softness, @grain, flow, @stuck)
 }
 
-// Gives it a tick against the bottom of the pot, where it may stick or be scraped free.
+// Gives it a tick against the bottom of the pot, where it may stick, scorch or be scraped free.
 pub fn Noodle.settle(edit self, burner: Burner, spoon: Spoon) {
   if @stuck is some(segment) {
-    if spoon.scrapes(@middle_of(segment)) {
+    place = @middle_of(segment)
+    if spoon.scrapes(place) {
       @stuck = none
       @settled.fill(0)
+    } else {
+      @scorch[segment] = scorched(@scorch[segment], burner.heat_at(place.x))
     }
 
     return

@@ -170,3 +170,39 @@ test "a noodle is only freed at its stuck segment, and then all its counts resta
   scrape(edit noodle, 2)
   expect_to_stick_after(edit noodle, no_flame, 120)
 }
+
+fn is_scorched_by(noodle: Noodle, share: F64) -> Bool {
+  scorch.share(noodle.scorch[0]) == share and noodle.scorch[1..].max() == 0
+}
+
+test "a stuck segment scorches in proportion to the flame's heat below it, up to 100%" {
+  (x, burner, seconds, share) = each(
+    (224.0, full_flame, 120, 0.5),
+    (224.0, full_flame, 240, 1.0),
+    (224.0, full_flame, 900, 1.0),
+    (224.0, Burner { flame: 50, place: 50 }, 120, 0.25),
+    (256.0, full_flame, 240, 0.75),
+    (288.0, full_flame, 900, 0.0),
+    (3.0, Burner { flame: 100, place: 100 }, 900, 0.0),
+  )
+
+  var noodle = upright_at(x)
+  expect_to_stick_after(edit noodle, no_flame, 120)
+  lie(edit noodle, burner, seconds)
+  expect is_scorched_by(noodle, share)
+}
+
+test "a scorch stops when the flame or the segment leaves, and goes on from there later" {
+  var noodle = upright_at(224.0)
+  lie(edit noodle, full_flame, 60 + 96)
+  lie(edit noodle, no_flame, 60)
+  lie(edit noodle, Burner { flame: 100, place: 0 }, 60)
+  scrape(edit noodle, 0)
+  expect_to_stick_after(edit noodle, full_flame, 60)
+  expect is_scorched_by(noodle, 0.4)
+
+  lie(edit noodle, full_flame, 143)
+  expect noodle.scorch[0] < scorch.burnt
+  lie(edit noodle, full_flame, 1)
+  expect is_scorched_by(noodle, 1.0)
+}

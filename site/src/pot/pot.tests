@@ -1,6 +1,7 @@
 import random
 import ./burner { Percent }
 import ./helpers { stuck_at }
+import ./scorch
 import ./softness
 import ./stir { Stir }
 
@@ -196,4 +197,18 @@ test "a noodle right beside the spoon stays stuck while that's resting or held s
 
   drag(edit pot, spoon.resting_place, vector(400.0, 206.0))
   expect stuck_places(pot).is_empty()
+}
+
+test "a stuck segment scorches in four minutes, by the sea and on the summit alike" {
+  var pot = boiling(each<Altitude>(0, mountain.summit), 100)
+  pot.noodles = List.filled(14, stuck_at(224.0, 230.0))
+  for share in [0.5, 1.0] {
+    _ = run(edit pot, 6)
+    expect pot.noodles.all(noodle => scorch.share(noodle.scorch[0]) == share)
+  }
+
+  // They come out whole, and the next batch starts free and unscorched.
+  expect pot.take_noodles().count(noodle => noodle.softness.size == 24) == 14
+  pot.add_noodles()
+  expect pot.noodles.count(noodle => noodle.stuck is none and noodle.scorch.max() == 0) == 14
 }
