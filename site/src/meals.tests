@@ -3,8 +3,13 @@ import ./helpers { open_camp, text_of }
 
 with test_tabs
 
-fn wait_until_al_dente(tab: BrowserTab) {
-  expect becomes_true(60s, () => text_of(tab, "#noodles").starts_with("Al dente"))
+fn stir_until_al_dente(tab: BrowserTab) {
+  for _ in 0..30 {
+    tab.click("Stir")
+    if becomes_true(2s, () => text_of(tab, "#noodles").starts_with("Al dente")) { break }
+  }
+
+  expect text_of(tab, "#noodles").starts_with("Al dente")
 }
 
 test "al dente noodles earn a stamp that outlasts a reload, and lead on to the next camp" {
@@ -14,7 +19,7 @@ test "al dente noodles earn a stamp that outlasts a reload, and lead on to the n
   expect tab.is_visible("Nothing has been served yet.")
   tab.type("Flame", "100")
   tab.click("1 stone")
-  wait_until_al_dente(tab)
+  stir_until_al_dente(tab)
   expect text_of(tab, ".narrator") == "The noodles are al dente. Serve them!"
   tab.click("Serve")
   expect text_of(tab, "dialog h2, dialog .stamp") == "Al dente | Stamped: Seashore"
@@ -68,9 +73,12 @@ test "a saved notebook reads back, and a full one has no next camp" {
   expect text_of(tab, "dialog button") == "Back to the pot"
 }
 
-test "a bowl that was saved without its softest segment keeps its verdict and its stamp" {
+test "a bowl that an older page saved keeps its verdict and its stamp" {
+  texture = each(`{"mean": 118, "firmest": 87}`, `{"mean": 118, "firmest": 87, "softest": 150}`)
   tab = open_with_notebook(
-    `{"bowls": [{"texture": {"mean": 118, "firmest": 87}, "journey": {"lowest": 0, "highest": 0, "ticks": 7590}}], "stamps": [0]}`
+    `{"bowls": [{"texture": `
+      + texture
+      + `, "journey": {"lowest": 0, "highest": 0, "ticks": 7590}}], "stamps": [0]}`
   )
   expect text_of(tab, ".bowls strong, .earned strong") == "Seashore | Al dente, 118%"
 
@@ -95,7 +103,7 @@ test "noodles with mush in them aren't called ready or stamped, and are still pa
     tab.click("Cold splash")
   }
 
-  wait_until_al_dente(tab)
+  stir_until_al_dente(tab)
   expect becomes_true(10s, () => not text_of(tab, "#noodles").starts_with("Al dente"))
   expect text_of(tab, "#noodles").starts_with("Patchy")
   expect text_of(tab, ".narrator").starts_with("The lid is dancing")
@@ -106,6 +114,24 @@ test "noodles with mush in them aren't called ready or stamped, and are still pa
   expect tab.count(css(".stamp, .earned")) == 0
   tab.reload()
   expect text_of(tab, ".bowls strong").starts_with("Patchy") and tab.count(css(".earned")) == 0
+}
+
+test "clumped or scorched noodles aren't called ready or stamped, and read the same after a reload" {
+  set_time_limit(240s)
+
+  (title, remark) =
+    each(("Clumped", "They needed a stir."), ("Scorched", "It tastes of the bottom of the pot."))
+  tab = open_camp()
+  tab.click("Fast")
+  expect becomes_true(12s, () => text_of(tab, "#noodles").starts_with(title))
+  expect text_of(tab, ".narrator").starts_with("The lid is dancing")
+    and tab.count(css(".ready")) == 0
+
+  tab.click("Serve")
+  expect text_of(tab, "dialog h2, dialog h2 + p") == "{title} | {remark}"
+  expect tab.count(css(".stamp, .earned")) == 0
+  tab.reload()
+  expect text_of(tab, ".bowls strong").starts_with(title) and tab.count(css(".earned")) == 0
 }
 
 test "a notebook that can't be read starts again" {

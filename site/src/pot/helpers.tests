@@ -14,3 +14,10 @@ pub fn stuck_at(x: F64, y: F64) -> Noodle {
   for _ in 0..360 { noodle.settle(Burner { flame: 0 }, Spoon {}) }
   noodle
 }
+
+// It's stuck in the middle of the floor, and has had some ticks over the middle of a full flame.
+pub fn scorched_for(ticks: Int) -> Noodle {
+  var noodle = stuck_at(224.0, 230.0)
+  for _ in 0..ticks { noodle.settle(Burner { flame: 100, place: 50 }, Spoon {}) }
+  noodle
+}

@@ -1,3 +1,5 @@
+import ./burner
+
 fn bowl(doneness: tasting.Doneness, lowest: Altitude, highest: Altitude) -> Bowl {
   Bowl {
     texture: Texture { mean: doneness, firmest: doneness },
@@ -24,5 +26,20 @@ test "a bowl with a segment over 160% earns no stamp, and is saved as it was jud
   })
 
   expect notebook.has_stamp(:seashore) == (softest == 160)
+  expect json.decode_saved<Notebook>(json.encode(notebook)) == notebook
+}
+
+test "a bowl that's stuck or fully scorched earns no stamp, and is saved as it was judged" {
+  texture = Texture {
+    mean: 100,
+    firmest: 80,
+    softest: 130,
+    stuck: each<Size>(0, 1),
+    scorch: each<burner.Percent>(99, 100),
+  }
+
+  var notebook = Notebook()
+  notebook.record(Bowl { texture, journey: Journey(0) })
+  expect notebook.has_stamp(:seashore) == (texture.stuck == 0 and texture.scorch == 99)
   expect json.decode_saved<Notebook>(json.encode(notebook)) == notebook
 }

@@ -1,6 +1,8 @@
 // What the cook makes of a batch of noodles.
 import json { Json }
+import ./burner { Percent }
 import ./noodle { Noodle }
+import ./scorch
 import ./softness
 
 // In percent of the way to al dente.
@@ -16,7 +18,15 @@ const firmest_allowed = 70
 const softest_allowed = 160
 
 // A bowl that was saved before the softest segment was measured has none, and is judged without it.
-pub data Texture { mean: Doneness, firmest: Doneness, softest: Doneness? = none }
+// `stuck` counts the stuck noodles, and `scorch` is the worst segment's, rounded down.
+pub data Texture {
+  mean: Doneness,
+  firmest: Doneness,
+  softest: Doneness? = none,
+  stuck: Size = 0,
+  scorch: Percent = 0,
+}
+
 pub Texture is Json
 
 pub table Verdict | title: Str | remark: Str {
@@ -27,6 +37,8 @@ pub table Verdict | title: Str | remark: Str {
   al_dente        | "Al dente" | "Springy all the way through."
   soft            | "Soft"     | "A little past their best."
   mush            | "Mush"     | "Call it porridge."
+  clumped         | "Clumped"  | "They needed a stir."
+  scorched        | "Scorched" | "It tastes of the bottom of the pot."
 }
 
 // It's none if there are no noodles.
@@ -50,16 +62,32 @@ pub fn texture_of(noodles: [Noodle]) -> Texture? {
   segments = noodles.flat_map(noodle => noodle.softness)
   firmest = try segments.min()
   softest = try segments.max()
+  worst = try noodles.flat_map(noodle => noodle.scorch).max()
   Texture {
     mean: percent(segments.sum() / segments.size),
     firmest: percent(firmest),
     softest: percent(softest),
+    stuck: noodles.count(noodle => noodle.stuck is not none),
+    scorch: worst * 100 / scorch.burnt,
   }
 }
 
 fn percent(soft: softness.Softness) -> Doneness { soft * 100 / softness.al_dente }
 
 pub fn Texture.verdict(self) -> Verdict {
+  spec is_right = @verdict_on_doneness() == :al_dente
+  claim (result == :scorched) == (@scorch == 100)
+  claim (result == :clumped) == (is_right and @scorch < 100 and @stuck > 0)
+  claim (result == :al_dente) == (is_right and @scorch < 100 and @stuck == 0)
+  claim result is :scorched | :clumped or result == @verdict_on_doneness()
+
+  if @scorch == 100 { return :scorched }
+  verdict = @verdict_on_doneness()
+  if verdict == :al_dente and @stuck > 0 { :clumped } else { verdict }
+}
+
+// What the verdict would be if nothing had stuck or scorched.
+pub fn Texture.verdict_on_doneness(self) -> Verdict {
   spec is_cooked_through = 90 <= @mean <= 120 and @firmest >= 70
   spec has_mush = @softest is some(161..=200)
   claim (result == :al_dente) == (is_cooked_through and not has_mush)

@@ -1,6 +1,9 @@
 import ./burner { Burner }
+import ./helpers { scorched_for }
+import ./mountain { Camp }
 import ./pot { Pot }
 import ./space { vector }
+import ./stir { Stir }
 import ./strand { Grain }
 import ./water { Water }
 
@@ -53,4 +56,62 @@ test "a batch that has gone to mush in places on a low flame isn't al dente" {
   expect texture.mean == 107 and texture.firmest == 72
   expect pot.noodles.flat_map(noodle => noodle.softness).max().map(percent) == 188
   expect texture.verdict().title == "Patchy"
+}
+
+test "a texture counts the stuck noodles, and rounds the worst scorch down" {
+  (ticks, worst) = each((7, 0), (288, 40), (719, 99), (720, 100))
+  texture =
+    texture_of([scorched_for(3), cooked(50.0, 432), scorched_for(ticks)]) else panic("no noodles")
+  expect texture.stuck == 2 and texture.scorch == worst
+}
+
+fn title_of(mean: Doneness, stuck: Size, scorch: Percent) -> Str {
+  Texture {
+    mean,
+    firmest: mean * 8 / 10,
+    softest: min(mean + 30, 200),
+    stuck,
+    scorch,
+  }.verdict().title
+}
+
+test title_of {
+  100, 0, 99  => "Al dente"
+  100, 1, 99  => "Clumped"
+  100, 0, 100 => "Scorched"
+  100, 1, 100 => "Scorched"
+  60, 1, 0    => "Chalky"
+  60, 1, 100  => "Scorched"
+  10, 1, 100  => "Scorched"
+  130, 14, 99 => "Soft"
+  200, 0, 100 => "Scorched"
+}
+
+expect Texture { mean: 100, firmest: 69, stuck: 1 }.verdict() == :patchy
+
+// It's what Start again gives, with Flame at 70 and Position at 40.
+fn started_at(camp: Camp, seed: Int) -> Pot {
+  var pot = Pot(camp.altitude, Burner { flame: 70, place: 40 }, water.cold, seed)
+  pot.add_noodles()
+  pot
+}
+
+fn taste(pot: Pot) -> Texture { texture_of(pot.noodles) else panic("the noodles have gone") }
+
+// A cook who stirs presses Stir every three minutes, and whenever the batch reads "Clumped".
+fn is_ever_al_dente(take pot: Pot, is_stirred: Bool) -> Bool {
+  var stir = Stir()
+  loop {
+    _ = pot.advance(stir.next_goal())
+    verdict = taste(pot).verdict()
+    if verdict is :al_dente | :soft | :scorched { return verdict == :al_dente }
+    if is_stirred and (pot.journey.ticks % 540 == 0 or verdict == :clumped) { stir.start() }
+  }
+}
+
+test "at every camp, a batch comes out al dente if it's stirred, and never if it's left alone" {
+  set_time_limit(480s)
+
+  (camp, is_stirred) = (each(Camp.all), each(false, true))
+  expect is_ever_al_dente(started_at(camp, 1), is_stirred) == is_stirred
 }
