@@ -102,6 +102,7 @@ h2 { font-family: var(--font-heading) }
 .stamps .earned, .stamp { border: 4px double var(--primary-text); color: var(--primary-text); rotate: -7deg }
 
 .bowl polyline { fill: none; stroke-linecap: round; stroke-linejoin: round }
+.bowl .smoke { fill: none; stroke: #8a8580; stroke-width: 2.5; stroke-linecap: round }
 .bowls { display: grid; grid-template-columns: repeat(auto-fill, minmax(15rem, 1fr)); gap: 0.6rem 1rem }
 .bowls li { display: grid; grid-template-columns: 4rem 1fr; align-items: center; gap: 0.7rem }
 .bowls small { display: block; color: var(--muted-foreground) }

@@ -129,9 +129,12 @@ test "clumped or scorched noodles aren't called ready or stamped, and read the s
 
   tab.click("Serve")
   expect text_of(tab, "dialog h2, dialog h2 + p") == "{title} | {remark}"
+  charred_strands = if title == "Scorched" { 11 } else { 0 }
+  expect tab.count(css("dialog .char")) == charred_strands
   expect tab.count(css(".stamp, .earned")) == 0
   tab.reload()
   expect text_of(tab, ".bowls strong").starts_with(title) and tab.count(css(".earned")) == 0
+  expect tab.count(css(".bowls .char")) == charred_strands
 }
 
 test "a notebook that can't be read starts again" {

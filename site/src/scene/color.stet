@@ -60,6 +60,12 @@ const noodle_stops: List<(F64, u32)> = [
 
 pub fn of_noodle(doneness: F64) -> Color { ramp(noodle_stops, doneness) }
 
+// A noodle browns until it's half scorched, and then blackens. `scorch` runs from 0 to 1.
+pub fn of_scorched_noodle(doneness: F64, scorch: F64) -> Color {
+  browned = of_noodle(doneness).mix(hex(0x86451a), min(2.0 * scorch, 1.0))
+  browned.mix(hex(0x150e0a), max(2.0 * scorch - 1.0, 0.0))
+}
+
 expect ramp([(0.0, 0x000000), (4.0, 0x080c10)], 1.0).css() == "rgb(2 3 4 / 1.00)"
 expect of_heat(-40.0) == hex(0x17457e) and of_heat(400.0) == hex(0xffc861)
 
@@ -67,4 +73,12 @@ test "a noodle only pales as it cooks, so a soft one never looks dry again" {
   for percent in 1..=200 {
     expect of_noodle(F64(percent) / 100.0).blue > of_noodle(F64(percent - 1) / 100.0).blue
   }
+}
+
+test "a noodle only darkens as it scorches, through brown to black" {
+  doneness = each(0.3, 1.0, 2.0)
+  shades = List.filled_by(101, percent => of_scorched_noodle(doneness, F64(percent) / 100.0))
+  for percent in 1..=100 { expect shades[percent].red < shades[percent - 1].red }
+  expect shades[0] == of_noodle(doneness) and shades[100].red < 30.0
+  expect shades[50].red > shades[50].green + 40.0 > shades[50].blue + 80.0
 }

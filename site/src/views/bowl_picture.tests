@@ -67,3 +67,17 @@ test "only dry noodles are drawn straight, and none that's a tenth done looks at
     expect mean < 10 or drawn > 0.1
   }
 }
+
+fn width_of_heap(texture: Texture) -> F64 {
+  across = List
+    .filled_by(11, i => points_in(strand(i, texture)))
+    .flat_map(points => points.map(point => point.x))
+    .sorted()
+  across[across.size - 1] - across[0]
+}
+
+test "only clumped noodles huddle in a ball, and leave the rest of the bowl bare" {
+  expect width_of_heap(Texture { mean: 100, firmest: 80, stuck: 1 }) < 45.0
+  expect width_of_heap(Texture { mean: 100, firmest: 80 }) > 80.0
+  expect width_of_heap(Texture { mean: 60, firmest: 50, stuck: 1 }) > 80.0
+}
