@@ -35,3 +35,18 @@ pub fn point_at(tab: BrowserTab, x: F64, y: F64) {
   (across, down) = pixel(x, y)
   tab.point_at(canvas, across, down)
 }
+
+// The pixels on some level lines across the canvas that have the green of a stuck place's ring.
+pub fn marks_along(tab: BrowserTab, rows: [F64]) -> List<(F64, F64)> {
+  width = tab.bounding_box(canvas).width
+  var found = List<(F64, F64)>()
+  for step in 50..150 {
+    x = width * F64(step) / 200.0
+    for y in rows {
+      color = tab.color_at(canvas, x, y)
+      if color.g > 180 and color.g > color.r + 40 and color.b < 100 { found.push((x, y)) }
+    }
+  }
+
+  found
+}

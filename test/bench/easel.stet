@@ -2,14 +2,17 @@
 import browser
 import random
 import ../pot/bubble { Bubble }
+import ../pot/burner { Burner }
 import ../pot/field
 import ../pot/flow { Flow }
 import ../pot/mountain
 import ../pot/noodle { Noodle }
 import ../pot/space { Vector, vector }
+import ../pot/spoon { Spoon }
 import ../pot/strand { Grain }
 import ../pot/water { Water }
 import ../scene/contents
+import ../scene/marks
 import ../scene/paint { Pen }
 
 // Each canvas is 200 pixels square, and has its subject's middle in its own.
@@ -63,7 +66,34 @@ fn draw_shape(canvas: HTMLCanvasElement, shape: Shape) {
   }
 }
 
+// A noodle lies on the floor and sticks by its first segment, which is over the middle of the flame.
+fn draw_scorch(canvas: HTMLCanvasElement, minutes: Int, is_freed: Bool) {
+  place = vector(56.0, 230.0)
+  var lying = Noodle(place - vector(7.5, 0.0), vector(1.0, 0.0), Grain { floor: 0.0, wave: 0.0 })
+  for _ in 0..720 { lying.cook(Water(100.0)) }
+  while lying.stuck is none { lying.settle(Burner { flame: 0 }, Spoon {}) }
+  for _ in 0..minutes {
+    for _ in 0..180 { lying.settle(Burner { flame: 100, place: 0 }, Spoon {}) }
+  }
+
+  if is_freed { lying.settle(Burner {}, Spoon { bowl: place, velocity: vector(90.0, 0.0) }) }
+  pen = pen_on(canvas, place)
+  contents.draw_noodle(pen, lying)
+  marks.draw_scorches(pen, [lying])
+  marks.draw_stuck_places(pen, [lying])
+}
+
 pub view Easel() {
+  for minutes in [0, 2, 4] {
+    for is_freed in [false, true] {
+      <canvas
+        id={if is_freed { "freed-{minutes}" } else { "stuck-{minutes}" }}
+        width="200"
+        height="200"
+        on.mount={draw_scorch(element, minutes, is_freed)}
+      ></canvas>
+    }
+  }
   for radius in [4, 7, 10, 13] {
     for has_bubble in [false, true] {
       <canvas

@@ -59,3 +59,19 @@ test "every plain shape, and a noodle, is drawn at the size that it's given" {
     }
   }
 }
+
+test "a stuck segment is ringed, and it alone browns and then blackens, even once it's freed" {
+  set_time_limit(120s)
+
+  tab = open_tab("/")
+  yellow = color_at(tab, "freed-0", vector(22.0, 0.0))
+  expect yellow.r > 240 and color_at(tab, "stuck-0", origin).r > 240
+  for state in ["stuck", "freed"] {
+    expect color_at(tab, "{state}-2", origin) == TestColor { r: 0x86, g: 0x45, b: 0x1a, a: 255 }
+    expect color_at(tab, "{state}-4", origin) == TestColor { r: 0x15, g: 0x0e, b: 0x0a, a: 255 }
+    expect color_at(tab, "{state}-4", vector(22.0, 0.0)) == yellow
+    for edge in [vector(16.0, 0.0), vector(-16.0, 0.0), vector(0.0, 16.0), vector(0.0, -16.0)] {
+      expect (color_at(tab, "{state}-0", edge).g == 255) == (state == "stuck")
+    }
+  }
+}

@@ -92,7 +92,7 @@ pub fn draw_noodle(pen: Pen, noodle: Noodle) {
   }
 }
 
-fn thickness(doneness: F64) -> F64 { 3.6 + 1.9 * doneness }
+pub fn thickness(doneness: F64) -> F64 { 3.6 + 1.9 * doneness }
 
 // A curve that rounds off the joint at the segment's start, and ends at the segment's middle.
 fn trace_segment(pen: Pen, noodle: Noodle, i: Int) {

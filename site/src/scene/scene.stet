@@ -6,6 +6,7 @@ import ./contents
 import ./cookware
 import ./effects { Effects }
 import ./landscape
+import ./marks
 import ./paint { Pen }
 import ./stove
 import ./vapor
@@ -41,6 +42,7 @@ pub fn draw(pen: Pen, swatch: OffscreenCanvas, shot: Shot, pot: Pot, effects: Ef
   draw_inside(pen, pot, effects)
   cookware.draw_shell(pen)
   cookware.draw_spoon(pen, pot.spoon)
+  marks.draw_stuck_places(pen, pot.noodles)
   cookware.draw_lid(pen, pot.lid)
   for particle in effects.particles { vapor.draw_particle(pen, particle) }
 }
@@ -51,5 +53,6 @@ fn draw_inside(pen: Pen, pot: Pot, effects: Effects) {
 
   for streak in effects.streaks { vapor.draw_streak(pen, streak, pot.flow) }
   for noodle in pot.noodles { contents.draw_noodle(pen, noodle) }
+  marks.draw_scorches(pen, pot.noodles)
   for bubble in pot.bubbles { contents.draw_bubble(pen, bubble) }
 }

@@ -1,6 +1,6 @@
 // These read the canvas back, to check that it draws what the pot is doing.
 import test_tabs { BrowserTab, TestColor, becomes_true, wait }
-import ../helpers { color_at, number_in, open_camp, text_of }
+import ../helpers { canvas, color_at, marks_along, number_in, open_camp, text_of }
 
 with test_tabs
 
@@ -130,4 +130,28 @@ test "the stones' buttons stay still as the lid's figures change" {
   }
 
   expect places[0] == places[1]
+}
+
+test "on a phone, stuck places are marked, through the heat camera too, until a finger scrapes them" {
+  set_time_limit(120s)
+
+  tab = open_camp()
+  tab.resize(320, 568, pixel_ratio: 2.0)
+  if each(false, true) { tab.click("Heat camera") }
+  tab.click("Fast")
+  wait(200ms)
+  rows = [214.0, 220.0, 226.0, 232.0]
+  expect marks_along(tab, rows).is_empty()
+
+  wait(4400ms)
+  marks = marks_along(tab, rows).reversed()
+  expect marks.size >= 4
+  tab.click("Play")
+  tab.finger_down(canvas, marks[0].0, marks[0].1)
+  for (x, y) in marks {
+    tab.finger_move(canvas, x, y)
+    wait(200ms)
+  }
+
+  expect marks_along(tab, rows).is_empty()
 }
