@@ -43,7 +43,7 @@ h2 { font-family: var(--font-heading) }
 .narrator.ready { background: #1f7a3d; font-weight: 650 }
 
 .controls { display: flex; flex-direction: column; padding: 0.25rem 1.4rem; border-left: 1px solid var(--border) }
-.control { display: grid; gap: 0.55rem; padding-block: 0.62rem }
+.control { display: grid; gap: 0.55rem; padding-block: 0.53rem }
 .control + .control { border-top: 1px solid var(--border) }
 .control h2 { display: flex; justify-content: space-between; align-items: baseline; margin: 0; font-size: 1.3rem }
 .control h2 label { font: inherit }
@@ -55,8 +55,8 @@ h2 { font-family: var(--font-heading) }
 .control [type="range"] { width: 100%; margin: 0 }
 /* The lid's figures change several times a second, so they start at a fixed place and keep two lines. */
 #lid { flex: 0 1 14.2rem; min-height: 2.25rem; margin-bottom: -0.3rem; line-height: 1.1rem; text-wrap: wrap }
-#counts-for { min-height: 1lh; margin: 0; font-size: 0.78rem; line-height: 1.2 }
-#counts-for strong { color: var(--primary-text); font-weight: 600 }
+#sticking, #counts-for { min-height: 1lh; margin: 0; font-size: 0.78rem; line-height: 0.9375rem }
+#sticking, #counts-for strong { color: var(--primary-text); font-weight: 600; font-variant-numeric: tabular-nums }
 .switches { display: grid; grid-template-columns: 1fr 1fr; gap: 0.5rem; padding-block: 0.2rem }
 .buttons { display: grid; grid-template-columns: 1fr 1fr; gap: 0.5rem }
 

@@ -4,7 +4,7 @@ import ../cook
 import ../hands
 import ../meals
 import ../pot/mountain { camp_reached }
-import ../pot/tasting { least_al_dente, most_al_dente }
+import ../pot/tasting { Texture, least_al_dente, most_al_dente }
 import ../pot/watch
 import ./lid_controls { LidControls }
 import ./tools { Tools }
@@ -66,7 +66,12 @@ view NoodleControls() {
       </span>
     </h2>
     <Doneness/>
-    <CountsFor/>
+    <div>
+      <p id="sticking">
+        if cook.texture is some(texture) { {sticking_figures(texture)} }
+      </p>
+      <CountsFor/>
+    </div>
     <div class="buttons">
       <button id="stir" on.click={hands.stir()}><Icon name={icons.rotate_cw}/>"Stir"</button>
       <button on.click={cook.splash()}><Icon name={icons.droplets}/>"Cold splash"</button>
@@ -76,6 +81,14 @@ view NoodleControls() {
       <Serve/>
     </div>
   </section>
+}
+
+// Such as "3 stuck, 40% scorched", without any part that's zero.
+fn sticking_figures(texture: Texture) -> Text {
+  var parts = List<Text>()
+  if texture.stuck > 0 { parts.push("{texture.stuck} stuck") }
+  if texture.scorch > 0 { parts.push("{texture.scorch}% scorched") }
+  parts.join(", ")
 }
 
 // Starting again sets a new pot down where this one is heading.
