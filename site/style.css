@@ -40,6 +40,7 @@ h2 { font-family: var(--font-heading) }
 .footlights { --lines: 2; --padding: 0.6rem; display: flex; justify-content: space-between; align-items: end; gap: 0.75rem; min-height: calc(var(--lines) * 1lh + 2 * var(--padding)); font-size: 0.95rem; line-height: 1.3 }
 .narrator { margin: 0; padding: var(--padding) 1rem; border-radius: 14px; background: var(--glass); color: #fff; transition: background 0.3s }
 .heat-scale { flex: none; width: min(15rem, 36%); border-radius: 12px; background: var(--glass); fill: #fff; font-size: 5.5px; text-anchor: middle }
+.narrator strong { color: #ffd9a8; font-weight: 600 }
 .narrator.ready { background: #1f7a3d; font-weight: 650 }
 
 .controls { display: flex; flex-direction: column; padding: 0.25rem 1.4rem; border-left: 1px solid var(--border) }
@@ -167,8 +168,10 @@ h2 { font-family: var(--font-heading) }
 @container (max-width: 430px) {
   .readings { grid-row: 1 }
   .goal { grid-column: 1 / -1 }
-  .footlights { --lines: 3 }
 }
+
+@container (max-width: 480px) { .footlights { --lines: 3 } }
+@container (max-width: 340px) { .footlights { --lines: 4 } }
 
 /* A picture this low has too little room between the words, so they lie over it. */
 @container (height < 280px) {

@@ -2,6 +2,7 @@
 import ../cook
 import ../options
 import ../pot/diary { Mood }
+import ../pot/trouble
 import ../scene/color
 
 pub view Overlay() {
@@ -31,6 +32,7 @@ view Readings() {
 
 view Narrator() {
   live is_ready = cook.texture?.verdict() == :al_dente
+  live worst = trouble.worst(cook.pot.noodles, cook.pot.burner)
 
   <p class="narrator" class.ready={@is_ready} role="status">
     if cook.pace == :paused {
@@ -39,6 +41,7 @@ view Narrator() {
       "The noodles are al dente. Serve them!"
     } else {
       {describe(cook.mood, cook.pot.water.mean())}
+      if @worst is some(worst) { " " <strong>{worst.warning}</strong> }
     }
   </p>
 }

@@ -5,12 +5,27 @@ import ../helpers { canvas, open_camp, text_of }
 with test_tabs
 
 const longest_words = "Bubbles reach the top, but their steam can't lift the lid and its stones."
+const longest_warning = "{longest_words} They're sticking. Stir!"
 
 fn hold_the_lid_down(tab: BrowserTab) {
   tab.click("3 stones")
   tab.type("Flame", "45")
   tab.click("Summit")
   wait(8s)
+}
+
+// The noodles stick at one side or the other, so that none is left to catch in the middle.
+fn let_them_stick(tab: BrowserTab) {
+  tab.click("3 stones")
+  tab.type("Flame", "45")
+  tab.type("Position", "100")
+  tab.click("Fast")
+  wait(7s)
+  tab.type("Position", "0")
+  tab.click("Kathmandu")
+  wait(4s)
+  tab.click("Play")
+  tab.type("Position", "50")
 }
 
 fn is_knob(color: TestColor) -> Bool { color == TestColor { r: 0x2b, g: 0x36, b: 0x3b, a: 255 } }
@@ -80,7 +95,7 @@ test "on a small phone, the burner, the pot and the goal can all be seen" {
   }
 }
 
-type Telling = paused | warming | held_down
+type Telling = paused | warming | held_down | sticking
 
 // These include the least of each layout, and those on each side of a change of layout.
 const windows = [
@@ -101,11 +116,13 @@ test "in any window from a small phone's up, no words hide the pot, whatever the
       tab.click("Start again with cold water")
     }
     :held_down => hold_the_lid_down(tab)
+    :sticking => let_them_stick(tab)
   }
 
   for (width, height) in windows {
     look_through(tab, width, height)
     expect (text_of(tab, ".narrator") == longest_words) == (telling == :held_down)
+    expect (text_of(tab, ".narrator") == longest_warning) == (telling == :sticking)
     cookware = find_cookware(tab)
     expect_in_full_view(tab, cookware, height)
 
@@ -117,4 +134,23 @@ test "in any window from a small phone's up, no words hide the pot, whatever the
     expect_in_full_view(tab, cookware, height)
     tab.click("Heat camera")
   }
+}
+
+test "the narrator adds the worst trouble to its line about the boil, except when time is paused" {
+  set_time_limit(120s)
+
+  dancing = "The lid is dancing, with the water at 100 °C."
+  tab = open_camp()
+  tab.click("Fast")
+  wait(7s)
+  expect text_of(tab, ".narrator") == "{dancing} It's catching! Stir!"
+  tab.type("Flame", "0")
+  expect text_of(tab, ".narrator") == "{dancing} They're sticking. Stir!"
+  tab.click("Pause")
+  expect text_of(tab, ".narrator") == "Time is paused. Stir, or press Play, to go on."
+
+  tab.type("Flame", "70")
+  tab.click("Fast")
+  wait(4s)
+  expect text_of(tab, ".narrator") == "{dancing} Scorched. Start again."
 }
