@@ -122,7 +122,7 @@ h2 { font-family: var(--font-heading) }
 .key .dance::before { border-top: 12px solid var(--dance) }
 
 .experiments { grid-column: 1 / -1 }
-.experiments ul { display: grid; grid-template-columns: repeat(auto-fit, minmax(min(17rem, 100%), 1fr)); gap: 1.2rem 2.5rem }
+.experiments ul { display: grid; grid-template-columns: repeat(auto-fit, minmax(min(16rem, 100%), 1fr)); gap: 1.2rem 2.5rem }
 .experiments h3 { margin: 0 0 0.3rem; font-size: 1rem; color: var(--primary-text) }
 .experiments p { margin: 0 }
 

@@ -59,3 +59,26 @@ test "Fast only makes the same things happen sooner" {
   expect on_play.any(sight => sight.figures.contains("The lid is dancing"))
   for i, sight in on_play { expect on_fast[i] == sight }
 }
+
+// The figures after six minutes of neglect, and then a minute into a stir.
+fn neglected_and_stirred(button: Str, minute: Duration) -> List<Text> {
+  tab = open_camp()
+  tab.click(button)
+  wait(minute * 6)
+  neglected = text_of(tab, ".narrator, #noodles, #sticking")
+  tab.click("Stir")
+  wait(minute)
+  stirred = text_of(tab, ".narrator, #noodles, #sticking")
+  tab.close()
+  [neglected, stirred]
+}
+
+test "noodles stick, scorch and are stirred free alike on Play and on Fast" {
+  set_time_limit(240s)
+
+  on_play = neglected_and_stirred("Play", 3s)
+  expect on_play[0].contains(" stuck, ") and on_play[0].contains("Stir!")
+  expect not on_play[1].contains("stuck") and not on_play[1].contains("Stir!")
+  expect on_play[1].ends_with("% scorched")
+  expect neglected_and_stirred("Fast", 1s) == on_play
+}

@@ -5,6 +5,12 @@ pub view Experiments() {
     <h2>"Things to try"</h2>
     <ul>
       <li>
+        <h3>"Let it catch"</h3>
+        <p>
+          "Soft noodles stick after two minutes on the bottom, or after one above the flame, where they scorch. When green rings appear, slide the burner away and drag the spoon through them, or press Stir."
+        </p>
+      </li>
+      <li>
         <h3>"Boil it with no flame"</h3>
         <p>
           "Heat the water by the sea, put the flame out, and head for the summit. Thin air lets a bubble grow in cooler water, so the whole pot boils again on the way up."
