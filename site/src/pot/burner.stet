@@ -28,7 +28,11 @@ pub fn Burner.heat_at(self, x: F64) -> F64 {
 }
 
 // Whether any part of a lit flame is under a spot on the floor.
-pub fn Burner.is_lit_under(self, x: F64) -> Bool { @heat_at(x) > 0.0 }
+pub fn Burner.is_lit_under(self, x: F64) -> Bool {
+  claim if result { @flame > 0 and (x - @x()).abs() <= 64.0 }
+
+  @heat_at(x) > 0.0
+}
 
 test "a burner can be put back where it was" (place: Percent) {
   expect place_at(Burner { place }.x()) == place

@@ -44,9 +44,32 @@ pub spec fn felt_the_heat(before: Noodle, after: Noodle, water: Water) -> Bool {
   }
 }
 
+pub spec fn is_untouched(noodle: Noodle) -> Bool {
+  noodle.stuck is none
+    and every i in 0..segments { noodle.scorch[i] == 0 and noodle.settled[i] == 0 }
+}
+
+// A stuck noodle is freed if the spoon scrapes it, and otherwise stays stuck at the same place.
+pub spec fn held_fast(before: Noodle, after: Noodle, spoon: Spoon) -> Bool {
+  segment = before.stuck else return true
+  if spoon.scrapes(before.middle_of(segment)) { return after.stuck is none }
+  after.stuck == before.stuck and identical(after.middle_of(segment), before.middle_of(segment))
+}
+
+// No scorch has gone down, and one has only gone up on a segment that's stuck above a lit flame.
+pub spec fn scorched_fairly(before: Noodle, after: Noodle, burner: Burner) -> Bool {
+  every i in 0..segments {
+    after.scorch[i] == before.scorch[i]
+      or (after.scorch[i] > before.scorch[i]
+        and before.stuck == i
+        and after.stuck == i
+        and burner.is_lit_under(before.middle_of(i).x))
+  }
+}
+
 // A dry stick that runs from `foot` along `direction`, whose length is 1.
 pub fn Noodle.new(foot: Vector, direction: Vector, grain: Grain) -> Noodle {
-  claim is_dry(result) and result.stuck is none
+  claim is_dry(result) and is_untouched(result)
 
   step = direction * strand.segment_length
   joints = List.filled_by(segments + 1, i => Joint { position: foot + step * F64(i) })
@@ -77,6 +100,7 @@ pub fn Noodle.cook(edit self, water: Water) {
 
 pub fn Noodle.drift(edit self, flow: Flow, spoon: Spoon) {
   claim @softness == old @softness
+  claim if @stuck is some(segment) { identical(@middle_of(segment), old @middle_of(segment)) }
   claim before strand.advance(_, given, _, _, _) { given == old @softness }
 
   for edit joint in @joints { joint.velocity = spoon.swept(joint.position, joint.velocity) }
@@ -85,6 +109,16 @@ pub fn Noodle.drift(edit self, flow: Flow, spoon: Spoon) {
 
 // Gives it a tick against the bottom of the pot, where it may stick, scorch or be scraped free.
 pub fn Noodle.settle(edit self, burner: Burner, spoon: Spoon) {
+  claim held_fast(old self, self, spoon) and scorched_fairly(old self, self, burner)
+  claim if old @stuck is not none and @stuck is none {
+    every count in @settled { count == 0 }
+  }
+
+  // Nothing sticks while it's firm, off the bottom, or short of its two minutes.
+  claim if old @stuck is none and @stuck is some(i) {
+    @softness[i] * 100 >= 30 * softness.al_dente and @middle_of(i).y >= 200.0 and @settled[i] == 360
+  }
+
   if @stuck is some(segment) {
     place = @middle_of(segment)
     if spoon.scrapes(place) {

@@ -45,6 +45,11 @@ pub type Pot {
     every i in 0..@noodles.size { @noodles[i].softness == old @noodles[i].softness }
   }
 
+  // Only time moves, sticks, frees or scorches a noodle, and `advance` says how it may.
+  claim every method except [add_noodles, take_noodles, advance] {
+    identical(@noodles, old @noodles)
+  }
+
   // Only a bubble that reaches the surface adds to the steam.
   claim every method {
     if @lid.push > old @lid.push { any_burst(old @bubbles, @bubbles) }
@@ -127,7 +132,7 @@ pub fn Pot.splash(edit self) { @water.splash(spoon.slot.x) }
 pub fn Pot.add_noodles(edit self) {
   claim if old @noodles.is_empty() {
     @noodles.size == 14
-      and every added in @noodles { noodle.is_dry(added) }
+      and every added in @noodles { noodle.is_dry(added) and noodle.is_untouched(added) }
       and @journey.lowest == @journey.highest
       and @journey.ticks == 0
   } else {
@@ -141,7 +146,7 @@ pub fn Pot.add_noodles(edit self) {
 
 // It starts a little above the floor, and falls against one wall or the other.
 fn dry_noodle(leans_left: Bool, edit rng: Rng) -> Noodle {
-  claim noodle.is_dry(result)
+  claim noodle.is_dry(result) and noodle.is_untouched(result)
 
   slant = 0.48 + 0.3 * rng.float()
   direction = vector(if leans_left { -slant.sin() } else { slant.sin() }, -slant.cos())
@@ -161,6 +166,24 @@ pub fn Pot.take_noodles(edit self) -> List<Noodle> {
 pub fn Pot.advance(edit self, hand: Vector?) -> Events {
   claim @noodles.size == old @noodles.size
   claim every i in 0..@noodles.size { noodle.felt_the_heat(old @noodles[i], @noodles[i], @water) }
+  claim every i in 0..@noodles.size { noodle.held_fast(old @noodles[i], @noodles[i], @spoon) }
+  claim every i in 0..@noodles.size {
+    noodle.scorched_fairly(old @noodles[i], @noodles[i], old @burner)
+  }
+
+  // Whatever those rules say, nothing is freed without a hand or burnt without a flame.
+  claim every i in 0..@noodles.size {
+    if hand is none and old @noodles[i].stuck is not none {
+      @noodles[i].stuck == old @noodles[i].stuck
+    }
+  }
+
+  claim every i in 0..@noodles.size {
+    if old @burner.flame == 0 {
+      every j in 0..24 { @noodles[i].scorch[j] == old @noodles[i].scorch[j] }
+    }
+  }
+
   claim if @lid.push > @lid.weight() { @lid.is_open() }
   claim if @lid.push <= @lid.weight() and old @lid.is_open() {
     @lid.left + @lid.right < old @lid.left + old @lid.right
@@ -219,6 +242,8 @@ fn catch_steam(edit lid: Lid, pops: [Pop], edit rng: Rng) {
 fn advance_noodles(edit noodles: [Noodle], water: Water, flow: Flow, burner: Burner, spoon: Spoon) {
   claim every i in 0..noodles.size { noodle.aged_fairly(old noodles[i], noodles[i]) }
   claim every i in 0..noodles.size { noodle.felt_the_heat(old noodles[i], noodles[i], water) }
+  claim every i in 0..noodles.size { noodle.held_fast(old noodles[i], noodles[i], spoon) }
+  claim every i in 0..noodles.size { noodle.scorched_fairly(old noodles[i], noodles[i], burner) }
 
   for i in 0..noodles.size {
     noodles[i].settle(burner, spoon)

@@ -56,6 +56,9 @@ pub fn Spoon.swept(self, point: Vector, velocity: Vector) -> Vector {
 
 // Whether it's held, moving, and near enough to sweep something at `point`.
 pub fn Spoon.scrapes(self, point: Vector) -> Bool {
+  claim if result { (point - @bowl).length() < 32.0 }
+  claim if @velocity is none or @velocity == vector(0.0, 0.0) { not result }
+
   @velocity is some(own) and own.length() > still_speed and @reaches(point)
 }
 

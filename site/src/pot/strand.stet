@@ -130,6 +130,9 @@ fn keep_lengths(edit points: [Vector]) {
 fn tether(edit points: [Vector], joints: [Joint], segment: Int) {
   require points.size == joints.size, 0 <= segment < points.size - 1
 
+  claim identical(points[segment], joints[segment].position)
+  claim identical(points[segment + 1], joints[segment + 1].position)
+
   points[segment] = joints[segment].position
   points[segment + 1] = joints[segment + 1].position
   for i in reverse 0..segment { points[i] = drawn_in(points[i], points[i + 1]) }

@@ -59,6 +59,13 @@ pub fn texture_of(noodles: [Noodle]) -> Texture? {
     }
   }
 
+  // Nor has it a stuck noodle or a burnt segment, so no such bowl can earn a stamp.
+  claim if result is some(texture) and texture.verdict() == :al_dente {
+    every strand in noodles {
+      strand.stuck is none and every burn in strand.scorch { burn < scorch.burnt }
+    }
+  }
+
   segments = noodles.flat_map(noodle => noodle.softness)
   firmest = try segments.min()
   softest = try segments.max()

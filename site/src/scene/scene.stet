@@ -27,6 +27,10 @@ pub fn draw(pen: Pen, swatch: OffscreenCanvas, shot: Shot, pot: Pot, effects: Ef
     any noodle in pot.noodles { identical(drawn, noodle) }
   }
 
+  // Its marks are those of the pot's own noodles.
+  claim marks.draw_stuck_places called
+  claim before marks.draw_stuck_places(_, marked) { identical(marked, pot.noodles[..]) }
+
   (camera, time) = (shot.camera, shot.time)
   pen.reset_transform()
   pen.scale(camera.zoom, camera.zoom)
