@@ -66,7 +66,8 @@ fn draw_shape(canvas: HTMLCanvasElement, shape: Shape) {
   }
 }
 
-// A noodle lies on the floor and sticks by its first segment, which is over the middle of the flame.
+// A noodle lies on the floor and sticks by its first segment, which is over the middle of the
+// flame.
 fn draw_scorch(canvas: HTMLCanvasElement, minutes: Int, is_freed: Bool) {
   place = vector(56.0, 230.0)
   var lying = Noodle(place - vector(7.5, 0.0), vector(1.0, 0.0), Grain { floor: 0.0, wave: 0.0 })
@@ -76,7 +77,10 @@ fn draw_scorch(canvas: HTMLCanvasElement, minutes: Int, is_freed: Bool) {
     for _ in 0..180 { lying.settle(Burner { flame: 100, place: 0 }, Spoon {}) }
   }
 
-  if is_freed { lying.settle(Burner {}, Spoon { bowl: place, velocity: vector(90.0, 0.0) }) }
+  if is_freed {
+    lying.settle(Burner {}, Spoon { bowl: place, velocity: vector(90.0, 0.0) })
+  }
+
   pen = pen_on(canvas, place)
   contents.draw_noodle(pen, lying)
   marks.draw_scorches(pen, [lying])

@@ -14,7 +14,10 @@ type Sighting =
   | noodles_came_or_went
   | segments_came_or_went
 
+type FloorSighting = held | scorched | scraped | slipped | scorched_off_the_flame | scorch_faded
+
 var seen = Set<Sighting>()
+var seen_on_floor = Set<FloorSighting>()
 
 task watch {
   loop {
@@ -22,8 +25,11 @@ task watch {
     _ = await Window.next_frame()
     look_at_noodles(before, cook.pot)
 
-    // After several ticks, the water and the steam aren't as they were at the first.
-    if cook.ticks_passed - then <= 1 { look_at_steam(before, cook.pot) }
+    // After several ticks, the water, the steam and the spoon aren't as they were at the first.
+    if cook.ticks_passed - then <= 1 {
+      look_at_steam(before, cook.pot)
+      look_at_floor(before, cook.pot)
+    }
   }
 }
 
@@ -52,7 +58,37 @@ fn look_at_steam(before: Pot, after: Pot) {
   }
 }
 
+fn see_on_floor(sighting: FloorSighting) { _ = @seen_on_floor.add(sighting) }
+
+fn look_at_floor(before: Pot, after: Pot) {
+  is_stirring = after.spoon.velocity is not none and after.spoon.bowl != before.spoon.bowl
+  for i, was in before.noodles {
+    now = after.noodles.get(i) else return
+    if was.stuck is some(j) {
+      if now.stuck == j and now.middle_of(j) == was.middle_of(j) {
+        see_on_floor(:held)
+      } else {
+        is_reached = (after.spoon.bowl - was.middle_of(j)).length() < 32.0
+        see_on_floor(if is_stirring and is_reached { :scraped } else { :slipped })
+      }
+    }
+
+    for j in 0..24 {
+      if now.scorch[j] < was.scorch[j] { see_on_floor(:scorch_faded) }
+      if now.scorch[j] <= was.scorch[j] { continue }
+      is_over_flame =
+        after.burner.flame > 0 and (now.middle_of(j).x - after.burner.x()).abs() < 64.0
+      see_on_floor(
+        if now.stuck == j and is_over_flame { :scorched } else { :scorched_off_the_flame }
+      )
+    }
+  }
+}
+
 pub view Witness() {
+  <p id="floor">
+    {FloorSighting.all.filter(it => @seen_on_floor.has(it)).map(it => it.name).join(" ")}
+  </p>
   <p id="seen">{Sighting.all.filter(it => @seen.has(it)).map(it => it.name).join(" ")}</p>
   <p id="segments">{cook.pot.noodles.map(noodle => "{noodle.softness.size}").join(" ")}</p>
   <button on.click={@seen = Set()}>"Forget"</button>

@@ -78,3 +78,19 @@ test "at every camp, the page's own pot keeps the brief's three rules through a 
     expect text_of(tab, "#seen") == sighting and text_of(tab, "#segments") == left
   }
 }
+
+test "on the page's own pot, only the moving spoon frees a noodle, and only the flame scorches one" {
+  set_time_limit(240s)
+
+  tab = open_bench(5)
+  tab.click("Fast")
+  wait(7s)
+  tab.click("Play")
+  tab.set_frame_rate(64)
+  tab.click("Summit")
+  tab.click("Cold splash")
+  wait(1s)
+  expect text_of(tab, "#floor") == "held scorched"
+  work_the_controls(tab)
+  expect text_of(tab, "#floor") == "held scorched scraped"
+}
