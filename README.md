@@ -26,7 +26,7 @@ Times are on the cook's watch, and nothing sticks or scorches while it's paused.
 - **Scraping.** A held, moving spoon restarts the count of each segment whose middle it sweeps. If that one is stuck, the noodle is freed and all its counts restart. Nothing else frees it. A spoon that's slower than about a pixel in one of your seconds is held still. One press of Stir scrapes the whole bottom within 90 seconds, unless you take the spoon in hand. Pressing it again makes the stir go on longer.
 - **Scorching.** A stuck segment above a lit flame scorches in proportion to the flame's heat below it: in four minutes over the middle of a full flame, at any altitude. Each segment keeps its scorch, up to 100%.
 - **Serving.** With a segment at 100%, a bowl is "Scorched", however done it is. Otherwise, one that would be al dente but has a stuck noodle is "Clumped". Neither earns a stamp. Bowls that were saved before noodles could stick keep their verdicts and stamps.
-- **What you see.** A ring marks each stuck place, and a segment browns and then blackens. The noodles' control counts the stuck noodles and gives the worst scorch, rounded down. Unless time is paused, the narrator adds that they're scorched, catching or sticking, whichever applies first.
+- **What you see.** A green ring marks each stuck place, and a segment browns and then blackens. The noodles' control counts the stuck noodles and gives the worst scorch, rounded down. Unless time is paused, the narrator adds that they're scorched, catching or sticking, whichever applies first.
 
 ### Time and saving
 
@@ -43,6 +43,8 @@ These hold for every method of a pot, including any that's added later, in [pot.
 - **Bubbles.** A bubble forms or grows only where the water is at or above the boiling point for the pot's altitude.
 - **The lid.** Neither edge rises unless the steam's push exceeds its weight, stones included. The push only grows when a bubble ends at the surface. After a tick that ends with more push than weight the lid is open, and in any other tick an open lid comes down a little.
 - **Noodles.** Every noodle keeps its 24 segments, and no segment ever loses softness. At each tick, a segment softens by an amount that depends only on the temperature where it is, until it's mush, and nothing else softens it. Only `take_noodles` removes any, and it removes them all. Only `add_noodles` puts any in: 14 dry ones, and only into an empty pot.
+- **Sticking.** A stuck noodle stays stuck, by the same segment and at the same place, until the spoon scrapes that segment or the batch is taken out. That takes a hand on the spoon, some speed, and a spoon within sweeping distance. A scrape always frees it.
+- **Scorching.** A segment's scorch never goes down, and only goes up while it's stuck within reach of a lit flame. Nothing but a tick moves, sticks, frees or scorches a noodle, and a new bundle is free and unscorched.
 - **The journey.** The pot keeps the lowest and highest altitude that it has been at since the noodles went in, even while time is paused.
 
 Whatever function changes it, method or not, a pot has 14 noodles or none.
@@ -51,11 +53,12 @@ Whatever function changes it, method or not, a pot has 14 noodles or none.
 
 - A softer segment never has more stiffness, and has none from a third of the way to al dente. The steps that straighten, drift and confine a noodle are given its segments' own stiffness. What they do with it is only tested.
 - A bubble that lasts a tick grows in boiling water, up to its largest size, and shrinks in any other.
+- A segment only sticks if it's at least 30% done, is in the lowest sixth of the water, and has a full count. The sum that adds to a count follows the rule above, and freeing a noodle clears all its counts. That a segment does stick on time, and which one, are only tested.
 - The boiling point falls with every meter of the climb.
 - Noodles soften faster for each tenth of a degree from 45 to 100 °C, and not at all below that.
 - The narrator is told that the lid is dancing whenever it's up. Choosing the words for that is only tested.
 - A new notebook is empty, and nothing that's done to one loses a stamp or gives one without an al dente bowl. It keeps the latest twelve bowls, in order.
-- Recording a bowl stamps only the camp that it counts for, only if it's al dente, and never a camp above the lowest altitude in its record. A bowl that's served al dente has no segment under 70% or over 160% done, in whole percents rounded down. Working out its mean is only tested, and so is that its firmest and softest segments aren't reported as worse than they are.
+- Recording a bowl stamps only the camp that it counts for, only if it's al dente, and never a camp above the lowest altitude in its record. A bowl that's served al dente has no segment under 70% or over 160% done, in whole percents rounded down. Nor has it a stuck noodle or a fully scorched segment. Working out its mean is only tested, and so is that its firmest and softest segments aren't reported as worse than they are.
 
 ### Proved of the page
 
@@ -75,6 +78,11 @@ Whatever function changes it, method or not, a pot has 14 noodles or none.
 ### Only tested
 
 - the three rules on the pot that the running page holds, whatever code changes it: at every camp, through a boil, as each control is worked;
+- that on the running page, only a spoon that has really moved frees a noodle, only the flame scorches one, and nothing does while it's paused;
+- how fast a segment scorches, that all of a flame's width counts, and that the rest of a stuck noodle sways without stretching;
+- that a drag reaches the corners, that Stir scrapes the whole bottom in time, and that a spoon that's held still comes to a stop;
+- that at every camp, with Flame at 70 and Position at 40, a stirred batch comes out al dente and a neglected one never does;
+- the count of stuck noodles and the worst scorch, the narrator's warnings, the rings, the browning, and the pictures of clumped and scorched bowls;
 - that the boiling point is within 0.2 °C of the textbook's, at every meter;
 - working out the temperature at a point, and finding a segment's middle, which the claims share with the code;
 - how the water flows and heats, and that bubbles do form;
@@ -94,6 +102,7 @@ The sound is only tested not to break the page, and nobody has listened to it. M
 
 - The cook never lifts the lid, since only steam may. The spoon goes through a slot, and noodles and splashes simply arrive.
 - Stones don't raise the boiling point. Real ones of this weight would add a few hundredths of a degree.
+- A noodle sticks where it lies in the heap, which may be a little above the metal.
 - The water never boils away, the air is always 15 °C, and noodles pass through each other.
 - The boiling points are real. The rates of heating, bubbling and cooking were chosen to be good to watch.
 
