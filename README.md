@@ -11,7 +11,7 @@ It's written in Stet, whose pages are experimental. It has only been tried in Ch
 
 ## How to use it
 
-- **Drag in the water** to stir, and **drag the burner** to slide it. The Stir button and the Position slider do the same from a keyboard.
+- **Drag in the water** to stir, and **drag the burner** to slide it. The Stir button and the Position slider do the same from a keyboard. A press within 16 screen pixels of a green ring's middle takes the spoon, even below the pot.
 - **Pick a camp,** or move the Altitude slider, and the pot is carried there.
 - **Put stones on the lid,** throw in a cold splash, or look through the heat camera. Whenever the lid is up and the push doesn't exceed its weight, its figures add "so it's falling". They're rounded down to whole grams, so a lid can rise while they read the same.
 - **Serve the noodles al dente** to earn a camp's stamp. A bowl counts for the lowest place that it has been, even while time was paused. The noodles' control names that camp, and says so if starting again would count for a higher one. The stamps and the last twelve bowls are kept in your browser.
@@ -27,6 +27,13 @@ Times are on the cook's watch, and nothing sticks or scorches while it's paused.
 - **Scorching.** A stuck segment above a lit flame scorches in proportion to the flame's heat below it: in four minutes over the middle of a full flame, at any altitude. Each segment keeps its scorch, up to 100%.
 - **Serving.** With a segment at 100%, a bowl is "Scorched", however done it is. Otherwise, one that would be al dente but has a stuck noodle is "Clumped". Neither earns a stamp. Bowls that were saved before noodles could stick keep their verdicts and stamps.
 - **What you see.** A green ring marks each stuck place, and a segment browns and then blackens. The noodles' control counts the stuck noodles and gives the worst scorch, rounded down. Unless time is paused, the narrator adds that they're scorched, catching or sticking, whichever applies first.
+
+### Putting noodles back
+
+- **The offer.** The tasting of a "Crunchy" or "Chalky" bowl, and of no other, has "Put them back". The offer ends when the tasting closes in any other way, or on a reload. A bowl goes back once at most, and only into an empty pot, but a batch can go back as often as it's served underdone.
+- **What comes back.** That bowl's 14 noodles return, each lying at rest where it lay, and each segment exactly as done as it was. The batch's time goes on from the bowl's. None is stuck, and each has its full time again before it sticks. The focus moves to Stir.
+- **What's left alone.** The water, the burner, the lid, the pace and the notebook don't change. The next serving is another bowl.
+- **What isn't a clean start.** Each segment keeps its scorch, since a scorch never goes down. The batch still counts for the lowest place that it has been since it went in dry, in the pot or in the bowl. Otherwise noodles that were cooked by the sea could be served and put back on the summit, and earn its stamp.
 
 ### Time and saving
 
