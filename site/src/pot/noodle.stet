@@ -91,6 +91,13 @@ pub fn Noodle.middle_of(self, segment: Int) -> Vector {
 
 pub fn Noodle.stuck_place(self) -> Vector? { @middle_of(try @stuck) }
 
+// Leaves it lying still and free, with its full time before it sticks.
+pub fn Noodle.loosen(edit self) {
+  @stuck = none
+  @settled.fill(0)
+  for edit joint in @joints { joint.velocity = space.vector(0.0, 0.0) }
+}
+
 pub fn Noodle.cook(edit self, water: Water) {
   claim felt_the_heat(old self, self, water)
 

@@ -10,6 +10,7 @@ import ./notebook { Journey }
 import ./space { Vector, vector }
 import ./spoon { Spoon }
 import ./strand { Grain }
+import ./tasting
 import ./water { Water }
 
 const most_bubbles = 220
@@ -18,6 +19,7 @@ const noodles_in_a_bundle = 14
 // The push that a bursting bubble adds under the lid, for each square unit of its radius.
 const steam_in_a_bubble = 220.0
 
+// `in_bowl` has the noodles that were last taken out, for as long as they may be put back.
 pub type Pot {
   pub readonly altitude: Altitude,
   pub readonly burner: Burner,
@@ -26,6 +28,7 @@ pub type Pot {
   pub readonly bubbles: List<Bubble>,
   pub readonly lid: Lid,
   pub readonly noodles: List<Noodle>,
+  pub readonly in_bowl: List<Noodle>,
   pub readonly journey: Journey,
   pub readonly spoon: Spoon,
   rng: Rng,
@@ -36,17 +39,17 @@ pub type Pot {
   // The brief's three rules hold across everything that can be done to a pot.
   claim every method { bubbles_grew_fairly(old self, self) }
   claim every method { lid.lifted_fairly(old @lid, @lid) }
-  claim every method except [add_noodles, take_noodles] {
+  claim every method except [add_noodles, take_noodles, put_back] {
     noodles_aged_fairly(old @noodles, @noodles)
   }
 
   // Noodles soften by the heat that they feel as time passes, and in no other way.
-  claim every method except [add_noodles, take_noodles, advance] {
+  claim every method except [add_noodles, take_noodles, put_back, advance] {
     every i in 0..@noodles.size { @noodles[i].softness == old @noodles[i].softness }
   }
 
   // Only time moves, sticks, frees or scorches a noodle, and `advance` says how it may.
-  claim every method except [add_noodles, take_noodles, advance] {
+  claim every method except [add_noodles, take_noodles, put_back, advance] {
     identical(@noodles, old @noodles)
   }
 
@@ -98,6 +101,7 @@ pub fn Pot.new(altitude: Altitude, burner: Burner, temperature: F64, seed: Int) 
     bubbles: List.filled(most_bubbles, Bubble()),
     lid: Lid(),
     noodles: [],
+    in_bowl: [],
     journey: Journey(altitude),
     spoon: Spoon {},
     rng: random.new(seed),
@@ -140,6 +144,7 @@ pub fn Pot.add_noodles(edit self) {
   }
 
   if not @noodles.is_empty() { return }
+  @in_bowl.clear()
   for i in 0..noodles_in_a_bundle { @noodles.push(dry_noodle(i % 2 == 0, edit @rng)) }
   @journey = Journey(@altitude)
 }
@@ -159,8 +164,19 @@ fn dry_noodle(leans_left: Bool, edit rng: Rng) -> Noodle {
 pub fn Pot.take_noodles(edit self) -> List<Noodle> {
   claim identical(result, old @noodles) and @noodles.is_empty()
 
+  is_underdone = tasting.texture_of(@noodles) is some(texture) and texture.verdict().is_underdone()
+  @in_bowl = if is_underdone { @noodles } else { [] }
   replace(edit @noodles, [])
 }
+
+// They're the same batch, so they keep their scorches and their journey.
+pub fn Pot.put_back(edit self) {
+  if not @noodles.is_empty() { return }
+  @noodles = replace(edit @in_bowl, [])
+  for edit returned in @noodles { returned.loosen() }
+}
+
+pub fn Pot.empty_bowl(edit self) { @in_bowl.clear() }
 
 // Moves everything on by a tick. `hand` is where the cook is holding the spoon, if anywhere.
 pub fn Pot.advance(edit self, hand: Vector?) -> Events {
@@ -200,7 +216,9 @@ pub fn Pot.advance(edit self, hand: Vector?) -> Events {
   catch_steam(edit @lid, pops, edit @rng)
   has_clanked = @lid.advance()
   advance_noodles(edit @noodles, @water, @flow, @burner, @spoon)
-  @journey.ticks += 1
+
+  // Time in the bowl doesn't count.
+  if not @noodles.is_empty() { @journey.ticks += 1 }
   Events { pops, has_clanked }
 }
 

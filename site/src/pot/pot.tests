@@ -1,9 +1,12 @@
 import random
 import ./burner { Percent }
-import ./helpers { stuck_at }
+import ./field
+import ./helpers { scorched_for, stuck_at }
 import ./scorch
 import ./softness
 import ./stir { Stir }
+import ./trouble
+import ./watch
 
 data Tally { bursts: Int = 0, collapses: Int = 0, clanks: Int = 0 }
 
@@ -109,7 +112,14 @@ test "a second bundle doesn't go in on top of the first" {
   expect pot.noodles == before and before.size == 14
 }
 
-type Move = carry(Altitude) | set_burner(Burner) | stir(i16, i16) | splash | add | take_out
+type Move =
+  | carry(Altitude)
+  | set_burner(Burner)
+  | stir(i16, i16)
+  | splash
+  | add
+  | take_out
+  | put_back
 
 fn is_inside(point: Vector) -> Bool {
   0.0 <= point.x <= space.width and space.rim <= point.y <= space.depth
@@ -128,6 +138,7 @@ test "whatever the cook does, everything stays in the pot and at a sane heat" (m
       :splash => pot.splash()
       :add => pot.add_noodles()
       :take_out => _ = pot.take_noodles()
+      :put_back => pot.put_back()
     }
 
     for _ in 0..4 { _ = pot.advance(hand) }
@@ -211,4 +222,129 @@ test "a stuck segment scorches in four minutes, by the sea and on the summit ali
   expect pot.take_noodles().count(noodle => noodle.softness.size == 24) == 14
   pot.add_noodles()
   expect pot.noodles.count(noodle => noodle.stuck is none and noodle.scorch.max() == 0) == 14
+}
+
+// It lies level, this far down, and is cooked in water that's `left` degrees at its first two
+// segments and 100 °C from its fourth on.
+fn lying(y: F64, ticks: Int, left: F64 = 100.0) -> Noodle {
+  var water = Water(100.0)
+  for i in 0..field.nodes {
+    if i % field.columns <= 5 { water.temperatures.values[i] = left }
+  }
+
+  var cooked = Noodle(vector(10.0, y), vector(1.0, 0.0), Grain { floor: 0.0, wave: 0.0 })
+  for _ in 0..ticks { cooked.cook(water) }
+  cooked
+}
+
+fn taste(pot: Pot) -> tasting.Texture {
+  tasting.texture_of(pot.noodles) else panic("the noodles have gone")
+}
+
+fn reading(pot: Pot) -> Text {
+  time = watch.shown(watch.seconds(pot.journey.ticks))
+  "{taste(pot).verdict().title}, {taste(pot).mean}% at {time}"
+}
+
+fn shape_of(strand: Noodle) -> List<Vector> { strand.joints.map(joint => joint.position) }
+
+test "after five minutes in the bowl, noodles come back as done as they were, and where they lay" {
+  var pot = boiling(0, 70)
+  pot.noodles = List.filled_by(13, i => lying(20.0 + 10.0 * F64(i), 620))
+  pot.noodles.push(lying(190.0, 1152, left: 64.6))
+  pot.journey.ticks = 12 * watch.ticks_a_minute
+  expect reading(pot) == "Chalky, 45% at 12:00"
+
+  served = pot.take_noodles()
+  _ = run(edit pot, 15)
+  emptied = copy pot
+  pot.put_back()
+  expect reading(pot) == "Chalky, 45% at 12:00"
+  expect pot.noodles.map(strand => strand.softness) == served.map(strand => strand.softness)
+  expect pot.noodles.map(shape_of) == served.map(shape_of)
+  expect [0, 23].map(end => pot.noodles[13].softness[end] * 100 / softness.al_dente) == [10, 80]
+  expect pot.water == emptied.water and pot.burner == emptied.burner and pot.lid == emptied.lid
+
+  _ = run(edit pot, 3)
+  expect reading(pot).ends_with(" at 13:00")
+}
+
+test "noodles that are put back are free, and have their whole two minutes before they stick" {
+  no_flame = Burner { flame: 0 }
+  var settling = lying(230.0, 432)
+  for _ in 0..110 * 3 { settling.settle(no_flame, Spoon {}) }
+
+  var pot = Pot(0, no_flame, water.cold, 1)
+  pot.noodles = List.filled_by(14, i => if i < 3 { stuck_at(224.0, 230.0) } else { settling })
+  expect taste(pot).verdict() == :chalky and taste(pot).stuck == 3
+
+  _ = pot.take_noodles()
+  pot.put_back()
+  expect taste(pot).stuck == 0 and trouble.worst(pot.noodles, pot.burner) is none
+  for _ in 0..119 * 3 { _ = pot.advance(none) }
+  expect taste(pot).stuck == 0
+  for _ in 0..3 { _ = pot.advance(none) }
+  expect taste(pot).stuck == 14
+}
+
+test "noodles that were swirling come back at rest" {
+  var pot = boiling(0, 70)
+  pot.add_noodles()
+  drag(edit pot, vector(400.0, 200.0), vector(40.0, 200.0))
+  expect pot.take_noodles().any(strand => strand.joints[0].velocity.length() > 1.0)
+  pot.put_back()
+  expect pot.noodles.count(strand => strand.joints.all(it => it.velocity.length() == 0.0)) == 14
+}
+
+test "only an underdone bowl can be put back" {
+  (strand, verdict, returned) = each(
+    (lying(100.0, 0), "crunchy", 14),
+    (lying(100.0, 1295), "chalky", 14),
+    (lying(100.0, 1296), "al_dente", 0),
+    (lying(100.0, 1440, left: 45.0), "patchy", 0),
+    (lying(100.0, 1800), "soft", 0),
+    (scorched_for(720), "scorched", 0),
+  )
+
+  var pot = Pot(0, Burner {}, water.cold, 1)
+  pot.noodles = List.filled(14, strand)
+  expect taste(pot).verdict().name == verdict
+  _ = pot.take_noodles()
+  pot.put_back()
+  expect pot.noodles.size == returned
+}
+
+test "a bowl goes back once at most, and not once it's been emptied or a new bundle has gone in" {
+  var pot = boiling(0, 70)
+  pot.noodles = List.filled(14, lying(100.0, 720))
+  _ = pot.take_noodles()
+  match each("put back", "emptied", "replaced") {
+    "put back" => pot.put_back()
+    "emptied" => pot.empty_bowl()
+    else => pot.add_noodles()
+  }
+
+  _ = run(edit pot, 1)
+  before = copy pot.noodles
+  pot.put_back()
+  expect pot.noodles == before and pot.in_bowl.is_empty()
+}
+
+test "putting noodles back doesn't wash off a scorch" {
+  var pot = boiling(0, 70)
+  pot.noodles = List.filled(14, scorched_for(288))
+  _ = pot.take_noodles()
+  pot.put_back()
+  expect taste(pot).stuck == 0 and taste(pot).scorch == 40
+}
+
+test "a batch that's put back still counts for the lowest place that it has been, bowl and all" {
+  (cooked_at, in_bowl_at, put_back_at) = each((0, 8849, 8849), (8849, 0, 8849), (8849, 8849, 0))
+  var pot = Pot(cooked_at, Burner {}, water.cold, 1)
+  pot.add_noodles()
+  _ = pot.take_noodles()
+  pot.carry_to(in_bowl_at)
+  pot.carry_to(put_back_at)
+  pot.put_back()
+  expect pot.camp() == :seashore and pot.journey.highest == 8849
 }

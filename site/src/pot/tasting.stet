@@ -41,6 +41,9 @@ pub table Verdict | title: Str | remark: Str {
   scorched        | "Scorched" | "It tastes of the bottom of the pot."
 }
 
+// Only such a bowl can go back in the pot.
+pub fn Verdict.is_underdone(self) -> Bool { self is :crunchy | :chalky }
+
 // It's none if there are no noodles.
 pub fn texture_of(noodles: [Noodle]) -> Texture? {
   claim (result is none) == noodles.is_empty()
