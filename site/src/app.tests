@@ -1,5 +1,5 @@
 import test_tabs { BoundingBox, BrowserTab, TestColor, css, open_blank_tab, wait }
-import ./helpers { color_at, number_in, open_camp, point_at, text_of }
+import ./helpers { color_at, number_in, open_camp, percent_done, point_at, text_of }
 
 with test_tabs
 
@@ -188,11 +188,6 @@ test "the gauges and the trail show the figures that are written above them" {
   push = number_in(tab, "#lid")
   expect push > 50.0 and reach_of(tab, ".steam", ".level").is_near(push / 800.0, 0.005)
   expect (tab.attribute(css(".porter"), "style") else "").starts_with("left: 38.87")
-}
-
-fn percent_done(tab: BrowserTab) -> Int {
-  figure = text_of(tab, "#noodles")
-  figure.words().list()[1].strip_suffix("%")?.to_int() else panic("the noodles read {figure}")
 }
 
 // It finds the controls on the page, so it will try any that are added later. The buttons are

@@ -87,6 +87,10 @@ pub fn take_bowl() -> Bowl? {
   Bowl { texture: try tasting.texture_of(@pot.take_noodles()), journey: @pot.journey }
 }
 
+pub fn put_back() { @pot.put_back() }
+
+pub fn empty_bowl() { @pot.empty_bowl() }
+
 // Starts again with cold water and dry noodles. The burner and the stones stay as they were.
 pub fn set_up_at(altitude: Altitude) {
   stones = @pot.lid.stones

@@ -20,6 +20,11 @@ pub fn number_in(tab: BrowserTab, selector: Str) -> F64 {
   text.cut(' ').0.to_float() else panic("{selector} reads {text}")
 }
 
+pub fn percent_done(tab: BrowserTab) -> Int {
+  figure = text_of(tab, "#noodles")
+  figure.cut('%').0.cut_last(' ').1?.to_int() else panic("the noodles read {figure}")
+}
+
 // The canvas is 912 by 800 pixels. It shows 780 of the pot's units from top to bottom, with
 // (224, 72) in the middle.
 pub fn pixel(x: F64, y: F64) -> (F64, F64) {

@@ -21,7 +21,15 @@ pub fn serve() {
   @served = bowl
 }
 
-pub fn clear_away() { @served = none }
+pub fn clear_away() {
+  cook.empty_bowl()
+  @served = none
+}
+
+pub fn put_back() {
+  cook.put_back()
+  clear_away()
+}
 
 pub fn cook_at(camp: Camp) {
   clear_away()

@@ -27,6 +27,7 @@ pub view Tasting(bowl: Bowl) {
     }
     if meals.next_camp is none { <p>"You've cooked them just right at every camp."</p> }
     <footer>
+      if @verdict.is_underdone() { <PutBack/> }
       <button autofocus on.click={go_back()}>"Back to the pot"</button>
       if meals.next_camp is some(camp) { <Onward camp={camp} is_again={camp == bowl.camp()}/> }
     </footer>
@@ -40,6 +41,19 @@ action go_back() {
   meals.clear_away()
   await next_draw()
   Window.focus("add-noodles")
+}
+
+view PutBack() {
+  <button on.click={put_back()}>"Put them back"</button>
+}
+
+// Nothing behind the tasting can take the focus until it has gone.
+action put_back() {
+  skip if running
+
+  meals.put_back()
+  await next_draw()
+  Window.focus("stir")
 }
 
 view Onward(camp: Camp, is_again: Bool) {
