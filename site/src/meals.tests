@@ -1,5 +1,5 @@
 import test_tabs { BrowserTab, becomes_true, css, open_blank_tab, role, wait }
-import ./helpers { marks_along, open_camp, percent_done, pixel, text_of }
+import ./helpers { canvas, marks_along, open_camp, percent_done, pixel, text_of }
 
 with test_tabs
 
@@ -377,4 +377,28 @@ test "noodles from the sea that are put back on the summit still count for the s
   expect camp_named(tab) == "Counts for Seashore. Start again to cook for Summit."
   tab.click("Serve")
   expect text_of(tab, "dialog .muted") == "0% done, after 0:08 between 0 and 8,849 m"
+}
+
+test "a double click on Put them back leaves the pot paused and the burner where it was" {
+  (width, height) = each((1280, 800), (320, 568))
+  tab = open_camp()
+  tab.resize(width, height)
+  tab.click("Pause")
+  tab.click("Serve")
+  tab.double_click("Put them back")
+  expect tab.attribute("Pause", "aria-pressed") == "true" and tab.value("Position") == "40"
+  expect text_of(tab, "#noodles") == "Crunchy, 0% at 0:08" and tab.count(css(".bowls li")) == 1
+}
+
+test "a press where Put them back was takes the spoon a moment later, and one elsewhere at once" {
+  (delay, shift) = each((600ms, 0.0), (0ms, -60.0))
+  tab = open_camp()
+  tab.click("Pause")
+  tab.click("Serve")
+  button = tab.bounding_box("Put them back")
+  tab.click("Put them back")
+  wait(delay)
+  tab.point_at(canvas, button.x + button.width / 2.0 + shift, button.y + button.height / 2.0)
+  tab.pointer_down()
+  expect tab.attribute("Play", "aria-pressed") == "true" and tab.count(css("canvas.holding")) == 1
 }

@@ -1,5 +1,6 @@
 // The verdict on a bowl that has just been served.
 import widgets/dialog
+import ../hands
 import ../meals
 import ../pot/mountain { Camp, camp_reached }
 import ../pot/notebook { Bowl, Journey }
@@ -44,14 +45,15 @@ action go_back() {
 }
 
 view PutBack() {
-  <button on.click={put_back()}>"Put them back"</button>
+  <button on.click={put_back(event)}>"Put them back"</button>
 }
 
 // Nothing behind the tasting can take the focus until it has gone.
-action put_back() {
+action put_back(click: PointerEvent) {
   skip if running
 
   meals.put_back()
+  hands.ignore_repeat_of(click)
   await next_draw()
   Window.focus("stir")
 }

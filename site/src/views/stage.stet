@@ -21,7 +21,9 @@ pub view Stage() {
     role="img"
     aria-label="A cutaway pot on a burner"
     on.mount={await animate(element)}
-    on.pointerdown={if event.button == 0 { hands.grab(event.id, point_of(event)) }}
+    on.pointerdown={
+      if event.button == 0 and not hands.is_repeat(event) { hands.grab(event.id, point_of(event)) }
+    }
     on.pointermove={
       @hovered = hands.zone_at(point_of(event))
       hands.drag(event.id, point_of(event))
