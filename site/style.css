@@ -133,6 +133,12 @@ h2 { font-family: var(--font-heading) }
 .tasting .stamp { width: fit-content; margin: 1rem auto; padding: 0.25rem 0.9rem; border-radius: 8px; font-weight: 700; rotate: -3deg }
 .tasting footer { display: flex; justify-content: center; gap: 0.5rem; margin-top: 1.2rem }
 
+/* On a small phone the buttons are taller and can take a row each, so the bowl makes room. */
+@media (max-width: 400px) and (max-height: 640px) {
+  .tasting .bowl { width: 8rem }
+  .tasting footer button { flex-grow: 1 }
+}
+
 /* In a narrow window the controls go below the picture. */
 @media (max-width: 760px) and (orientation: portrait), (width < 600px) {
   .chart svg { font-size: 16px; overflow: visible }

@@ -9,10 +9,10 @@ trap 'rm -rf "$copy"' EXIT
 mkdir -p "$copy/site/src/bench"
 cp package.stet "$copy"
 cp -R site/index.html site/style.css site/src "$copy/site"
-cp test/bench/easel.* test/bench/witness.* "$copy/site/src/bench"
+cp test/bench/easel.* test/bench/sampler.* test/bench/witness.* "$copy/site/src/bench"
 awk '
-  $0 == "import ./cook" { print "import ./bench/easel\nimport ./bench/witness" }
-  $0 == "  </main>" { print "    <witness.Witness/>\n    <easel.Easel/>" }
+  $0 == "import ./cook" { print "import ./bench/easel\nimport ./bench/sampler\nimport ./bench/witness" }
+  $0 == "  </main>" { print "    <witness.Witness/>\n    <easel.Easel/>\n    <sampler.Sampler/>" }
   { print }
 ' site/src/app.stet > "$copy/site/src/app.stet"
 
