@@ -1,9 +1,14 @@
 // What the cook's hands are holding. One pointer can stir while another slides the burner.
 import ./cook
 import ./pot/burner
+import ./pot/noodle { Noodle }
 import ./pot/space { Vector }
 import ./pot/stir { Stir }
 import ./scene/stove
+
+// A press within this many screen pixels of a stuck place is meant for the spoon, wherever it
+// lands.
+const ring_reach = 16.0
 
 pub type Zone = pot | stove | scenery
 
@@ -24,7 +29,10 @@ var uncovering_click: PointerEvent? = none
 
 pub live is_holding = not (@spoon_hands.is_empty() and @burner_hands.is_empty())
 
-pub fn zone_at(point: Vector) -> Zone {
+// `zoom` is how many screen pixels each of the pot's units takes.
+pub fn zone_at(point: Vector, zoom: F64, noodles: [Noodle]) -> Zone {
+  places = noodles.filter_map(noodle => noodle.stuck_place())
+  if places.any(place => (point - place).length() * zoom <= ring_reach) { return :pot }
   if not (-30.0 <= point.x <= space.width + 30.0) { return :scenery }
   if space.rim <= point.y <= space.depth + 12.0 { return :pot }
   if space.depth < point.y <= stove.ground + 16.0 { :stove } else { :scenery }
@@ -40,10 +48,10 @@ pub fn is_repeat(press: PointerEvent) -> Bool {
   press.time_stamp - click.time_stamp < 500.0 and away.length() < 16.0
 }
 
-pub fn grab(pointer: Int, point: Vector) {
+pub fn grab(pointer: Int, point: Vector, zone: Zone) {
   // A context menu can swallow a release, so this pointer may still seem to be holding something.
   let_go(pointer)
-  match zone_at(point) {
+  match zone {
     :pot => {
       cook.resume()
       @spoon_hands.push(SpoonHand { pointer, point })

@@ -1,5 +1,7 @@
 import test_tabs { BrowserTab, css, wait }
 import ./helpers { canvas, color_at, open_camp, pixel, point_at }
+import ./pot/helpers as noodles
+import ./pot/space { vector }
 
 with test_tabs
 
@@ -120,4 +122,25 @@ test "whichever of three fingers is left on the spoon or the burner can still mo
     tab.finger_up(finger: kept)
     expect tab.count(css("canvas.holding")) == 0
   }
+}
+
+// The zone at some screen pixels from a ring on the very floor, and then the same with no ring. A
+// unit is about 0.3 of a pixel at 320 by 568.
+fn zones_near(x: F64, across: F64, down: F64, zoom: F64) -> Text {
+  point = vector(x, 237.0) + vector(across, down) / zoom
+  stuck = [noodles.stuck_at(120.0, 210.0), noodles.stuck_at(x, 237.0)]
+  "{zone_at(point, zoom, stuck).name} {zone_at(point, zoom, []).name}"
+}
+
+test zones_near {
+  336.0, 0.0, 14.0, 0.3  => "pot stove"
+  336.0, 0.0, 16.0, 0.25 => "pot stove"
+  336.0, 0.0, 16.1, 0.25 => "stove stove"
+  336.0, 11.0, 11.0, 0.3 => "pot stove"
+  336.0, 12.0, 12.0, 0.3 => "stove stove"
+  336.0, 0.0, 15.5, 1.0  => "pot stove"
+  336.0, 0.0, 17.0, 1.0  => "stove stove"
+  336.0, 0.0, 20.0, 2.0  => "pot pot"
+  445.0, 15.0, 0.0, 0.3  => "pot scenery"
+  445.0, 17.0, 0.0, 0.3  => "scenery scenery"
 }

@@ -91,5 +91,16 @@ pub view Witness() {
   </p>
   <p id="seen">{Sighting.all.filter(it => @seen.has(it)).map(it => it.name).join(" ")}</p>
   <p id="segments">{cook.pot.noodles.map(noodle => "{noodle.softness.size}").join(" ")}</p>
+  <p id="batch">
+    for i, noodle in cook.pot.noodles key i {
+      middle = noodle.middle_of(i)
+      "{noodle.softness[i]} {noodle.scorch.sum()} {middle.x} {middle.y}, "
+    }
+  </p>
+  <ul id="places">
+    for i, noodle in cook.pot.noodles key i {
+      if noodle.stuck_place() is some(place) { <li>"{place.x} {place.y}"</li> }
+    }
+  </ul>
   <button on.click={@seen = Set()}>"Forget"</button>
 }

@@ -22,10 +22,10 @@ pub view Stage() {
     aria-label="A cutaway pot on a burner"
     on.mount={await animate(element)}
     on.pointerdown={
-      if event.button == 0 and not hands.is_repeat(event) { hands.grab(event.id, point_of(event)) }
+      if event.button == 0 and not hands.is_repeat(event) { hands.grab(event.id, point_of(event), zone_of(event)) }
     }
     on.pointermove={
-      @hovered = hands.zone_at(point_of(event))
+      @hovered = zone_of(event)
       hands.drag(event.id, point_of(event))
     }
     on.pointerup={hands.let_go(event.id)}
@@ -35,6 +35,11 @@ pub view Stage() {
 
 fn point_of(event: PointerEvent) -> Vector {
   camera_for(event.width, event.height).point_at(event.x, event.y)
+}
+
+fn zone_of(event: PointerEvent) -> Zone {
+  camera = camera_for(event.width, event.height)
+  hands.zone_at(camera.point_at(event.x, event.y), camera.zoom, cook.pot.noodles)
 }
 
 // The styles leave a clearing between the words. This measures it in the same pixels as `height`.
