@@ -21,6 +21,10 @@ import ./views/tools
 claim never uses Pot.take_noodles except [controls.Serve]
 claim never uses Pot.new except [tools.StartAgain, bowl.Onward, cook.warmed_pot]
 
+// Noodles only come back by the tasting's button, and only serving writes in the notebook.
+claim never uses Pot.put_back except [bowl.PutBack]
+claim never uses Notebook.record except [controls.Serve]
+
 // The notebook only records a bowl that has just come out of the pot.
 claim before Notebook.record(_, recorded) { cook.take_bowl returned some(recorded) }
 

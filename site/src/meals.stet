@@ -22,6 +22,8 @@ pub fn serve() {
 }
 
 pub fn clear_away() {
+  claim cook.pot.in_bowl.is_empty()
+
   cook.empty_bowl()
   @served = none
 }

@@ -49,6 +49,18 @@ pub spec fn is_untouched(noodle: Noodle) -> Bool {
     and every i in 0..segments { noodle.scorch[i] == 0 and noodle.settled[i] == 0 }
 }
 
+// It's as done and as scorched as it was, and lies where it lay. It's free, and hasn't begun to
+// settle.
+pub spec fn came_back(served: Noodle, returned: Noodle) -> Bool {
+  returned.softness == served.softness
+    and returned.scorch == served.scorch
+    and returned.stuck is none
+    and every count in returned.settled { count == 0 }
+    and every i in 0..=segments {
+      identical(returned.joints[i].position, served.joints[i].position)
+    }
+}
+
 // A stuck noodle is freed if the spoon scrapes it, and otherwise stays stuck at the same place.
 pub spec fn held_fast(before: Noodle, after: Noodle, spoon: Spoon) -> Bool {
   segment = before.stuck else return true
@@ -93,6 +105,8 @@ pub fn Noodle.stuck_place(self) -> Vector? { @middle_of(try @stuck) }
 
 // Leaves it lying still and free, with its full time before it sticks.
 pub fn Noodle.loosen(edit self) {
+  claim came_back(old self, self)
+
   @stuck = none
   @settled.fill(0)
   for edit joint in @joints { joint.velocity = space.vector(0.0, 0.0) }

@@ -36,6 +36,18 @@ pub type Pot {
   // The bundle is whole or gone. Unlike the claims below, this binds plain functions too.
   claim @noodles.is_empty() or @noodles.size == 14
 
+  // A batch is in the pot or in the bowl, and never in both.
+  claim @in_bowl.is_empty() or (@in_bowl.size == 14 and @noodles.is_empty())
+
+  // Only serving fills the bowl, and nothing happens to noodles while they're in it.
+  claim every method except [take_noodles] {
+    @in_bowl.is_empty() or identical(@in_bowl, old @in_bowl)
+  }
+
+  claim every method except [add_noodles, take_noodles, put_back, empty_bowl] {
+    @in_bowl.size == old @in_bowl.size
+  }
+
   // The brief's three rules hold across everything that can be done to a pot.
   claim every method { bubbles_grew_fairly(old self, self) }
   claim every method { lid.lifted_fairly(old @lid, @lid) }
@@ -69,6 +81,9 @@ pub type Pot {
       and @journey.highest == max(old @journey.highest, @altitude)
   }
 
+  // Only a new bundle restarts the batch's time, and `advance` says when it passes.
+  claim every method except [add_noodles, advance] { @journey.ticks == old @journey.ticks }
+
 spec fn any_burst(before: [Bubble], after: [Bubble]) -> Bool {
   after.size == before.size and any i in 0..before.size { bubble.has_burst(before[i], after[i]) }
 }
@@ -91,6 +106,7 @@ pub data Events { pops: List<Pop>, has_clanked: Bool }
 pub fn Pot.new(altitude: Altitude, burner: Burner, temperature: F64, seed: Int) -> Pot {
   // The rules compare a pot with its past, so it mustn't start with anything that it hasn't earned.
   claim result.noodles.is_empty() and every bubble in result.bubbles { bubble.radius == 0.0 }
+  claim result.in_bowl.is_empty()
   claim result.lid.left == 0 and result.lid.right == 0 and result.lid.push == 0
 
   Pot {
@@ -163,6 +179,13 @@ fn dry_noodle(leans_left: Bool, edit rng: Rng) -> Noodle {
 
 pub fn Pot.take_noodles(edit self) -> List<Noodle> {
   claim identical(result, old @noodles) and @noodles.is_empty()
+  claim if tasting.texture_of(result) is some(texture)
+      and texture.mean < 90
+      and texture.scorch < 100 {
+    identical(@in_bowl, result)
+  } else {
+    @in_bowl.is_empty()
+  }
 
   is_underdone = tasting.texture_of(@noodles) is some(texture) and texture.verdict().is_underdone()
   @in_bowl = if is_underdone { @noodles } else { [] }
@@ -171,16 +194,33 @@ pub fn Pot.take_noodles(edit self) -> List<Noodle> {
 
 // They're the same batch, so they keep their scorches and their journey.
 pub fn Pot.put_back(edit self) {
+  claim if old @noodles.is_empty() {
+    @noodles.size == old @in_bowl.size
+      and every i in 0..@noodles.size { noodle.came_back(old @in_bowl[i], @noodles[i]) }
+  } else {
+    identical(self, old self)
+  }
+
+  // The bowl can't go back again, and the water, the burner, the lid and the journey are left
+  // alone.
+  claim @in_bowl.is_empty()
+  claim identical(self, Pot { ..old self, noodles: @noodles, in_bowl: @in_bowl })
+
   if not @noodles.is_empty() { return }
   @noodles = replace(edit @in_bowl, [])
   for edit returned in @noodles { returned.loosen() }
 }
 
-pub fn Pot.empty_bowl(edit self) { @in_bowl.clear() }
+pub fn Pot.empty_bowl(edit self) {
+  claim @in_bowl.is_empty()
+
+  @in_bowl.clear()
+}
 
 // Moves everything on by a tick. `hand` is where the cook is holding the spoon, if anywhere.
 pub fn Pot.advance(edit self, hand: Vector?) -> Events {
   claim @noodles.size == old @noodles.size
+  claim @journey.ticks == old @journey.ticks + (if @noodles.is_empty() { 0 } else { 1 })
   claim every i in 0..@noodles.size { noodle.felt_the_heat(old @noodles[i], @noodles[i], @water) }
   claim every i in 0..@noodles.size { noodle.held_fast(old @noodles[i], @noodles[i], @spoon) }
   claim every i in 0..@noodles.size {

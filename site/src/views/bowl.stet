@@ -45,6 +45,9 @@ action go_back() {
 }
 
 view PutBack() {
+  // The notebook lives in the browser's storage, so this can't change it.
+  claim never uses Storage
+
   <button on.click={put_back(event)}>"Put them back"</button>
 }
 

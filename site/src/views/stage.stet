@@ -22,7 +22,9 @@ pub view Stage() {
     aria-label="A cutaway pot on a burner"
     on.mount={await animate(element)}
     on.pointerdown={
-      if event.button == 0 and not hands.is_repeat(event) { hands.grab(event.id, point_of(event), zone_of(event)) }
+      if event.button == 0 and not hands.is_repeat(event) {
+        hands.grab(event.id, point_of(event), zone_of(event))
+      }
     }
     on.pointermove={
       @hovered = zone_of(event)
