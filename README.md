@@ -23,7 +23,7 @@ Noodles are al dente when their mean is from 90% to 120% done, and every segment
 Times are on the cook's watch, and nothing sticks or scorches while it's paused.
 
 - **Sticking.** A segment is settling while it's at least 30% done and its middle is in the lowest sixth of the water. It sticks after two unbroken minutes of that, and time above a lit flame counts double. "Above a flame" is wherever its heat reaches the floor, which is a seventh of the pot's width to each side, however low it's turned. A noodle sticks by one segment: the deepest that qualifies, then the first. That segment stays put, the rest sways, and all of it cooks as before.
-- **Scraping.** A held, moving spoon restarts the count of each segment whose middle it sweeps. If that one is stuck, the noodle is freed and all its counts restart. Nothing else frees it. A spoon that's slower than about a pixel in one of your seconds is held still. One press of Stir scrapes the whole bottom within 90 seconds, unless you take the spoon in hand. Pressing it again makes the stir go on longer.
+- **Scraping.** A held, moving spoon restarts the count of each segment whose middle it sweeps. If that one is stuck, the noodle is freed and all its counts restart. Nothing else frees it while it's in the pot. A spoon that's slower than about a pixel in one of your seconds is held still. One press of Stir scrapes the whole bottom within 90 seconds, unless you take the spoon in hand. Pressing it again makes the stir go on longer.
 - **Scorching.** A stuck segment above a lit flame scorches in proportion to the flame's heat below it: in four minutes over the middle of a full flame, at any altitude. Each segment keeps its scorch, up to 100%.
 - **Serving.** With a segment at 100%, a bowl is "Scorched", however done it is. Otherwise, one that would be al dente but has a stuck noodle is "Clumped". Neither earns a stamp. Bowls that were saved before noodles could stick keep their verdicts and stamps.
 - **What you see.** A green ring marks each stuck place, and a segment browns and then blackens. The noodles' control counts the stuck noodles and gives the worst scorch, rounded down. Unless time is paused, the narrator adds that they're scorched, catching or sticking, whichever applies first.
@@ -49,12 +49,13 @@ These hold for every method of a pot, including any that's added later, in [pot.
 
 - **Bubbles.** A bubble forms or grows only where the water is at or above the boiling point for the pot's altitude.
 - **The lid.** Neither edge rises unless the steam's push exceeds its weight, stones included. The push only grows when a bubble ends at the surface. After a tick that ends with more push than weight the lid is open, and in any other tick an open lid comes down a little.
-- **Noodles.** Every noodle keeps its 24 segments, and no segment ever loses softness. At each tick, a segment softens by an amount that depends only on the temperature where it is, until it's mush, and nothing else softens it. Only `take_noodles` removes any, and it removes them all. Only `add_noodles` puts any in: 14 dry ones, and only into an empty pot.
+- **Noodles.** Every noodle keeps its 24 segments, and no segment ever loses softness. At each tick, a segment softens by an amount that depends only on the temperature where it is, until it's mush, and nothing else softens it. Only `take_noodles` removes any, and it removes them all. Only `add_noodles` and `put_back` put any in, and only into an empty pot. `add_noodles` gives 14 dry ones.
 - **Sticking.** A stuck noodle stays stuck, by the same segment and at the same place, until the spoon scrapes that segment or the batch is taken out. That takes a hand on the spoon, some speed, and a spoon within sweeping distance. A scrape always frees it.
-- **Scorching.** A segment's scorch never goes down, and only goes up while it's stuck within reach of a lit flame. Nothing but a tick moves, sticks, frees or scorches a noodle, and a new bundle is free and unscorched.
-- **The journey.** The pot keeps the lowest and highest altitude that it has been at since the noodles went in, even while time is paused.
+- **Scorching.** A segment's scorch never goes down, and only goes up while it's stuck within reach of a lit flame. Nothing but a tick moves, sticks, frees or scorches a noodle that's in the pot, and a new bundle is free and unscorched.
+- **Putting back.** Noodles can be put back just when they were taken out under 90% done with no segment fully scorched, and the bowl hasn't since been put back, emptied or replaced by a new bundle. They're the 14 that were last taken out. Each segment is exactly as done and as scorched as it was, and lies where it lay. None is stuck, and every count towards sticking is zero. Nothing else about the pot changes.
+- **The journey.** The pot keeps the lowest and highest altitude that it has been at since the noodles went in dry, even while time is paused or they're in the bowl. Their time goes on by one at each tick that they spend in the pot, and only a new bundle restarts it.
 
-Whatever function changes it, method or not, a pot has 14 noodles or none.
+Whatever function changes it, method or not, a pot has 14 noodles or none, and never has a bowl to put back while it has noodles.
 
 ### Proved of its parts
 
@@ -70,6 +71,7 @@ Whatever function changes it, method or not, a pot has 14 noodles or none.
 ### Proved of the page
 
 - Only the Serve button takes noodles out of the pot. After the opening pot, only Start again and the Next or Try again button under a bowl make a new one. These two are in [app.stet](site/src/app.stet), and cover every handler, including any that's added later.
+- Only the "Put them back" button returns noodles to the pot, and it can't reach the storage that holds the notebook. Clearing a tasting away leaves nothing to put back. That each way of closing one does so is only tested.
 - The notebook only records a bowl that has just been taken from the pot, with that pot's texture and lowest altitude. No handler can write its stamps or make an empty one.
 - A served bowl counts for the camp that the pot gave for its noodles. Showing that camp, and the offer to start again, are only tested.
 - Every picture is given the pot's own lid, bubbles and noodles, and no others. It places each end of the lid at that edge's height, whatever the steam is doing. It paints a bubble at its own radius, and traces all 24 segments of a noodle.
@@ -89,6 +91,9 @@ Whatever function changes it, method or not, a pot has 14 noodles or none.
 - how fast a segment scorches, that all of a flame's width counts, and that the rest of a stuck noodle sways without stretching;
 - that a drag reaches the corners, that Stir scrapes the whole bottom in time, and that a spoon that's held still comes to a stop;
 - that at every camp, with Flame at 70 and Position at 40, a stirred batch comes out al dente and a neglected one never does;
+- which tastings offer "Put them back", and that it leaves the pace alone, brings the noodles back at rest and moves the focus to Stir;
+- that a press within 16 screen pixels of a ring takes the spoon, and one just beyond that doesn't;
+- that every tasting's buttons show without scrolling on a touch screen of 320 by 568;
 - the count of stuck noodles and the worst scorch, the narrator's warnings, the rings, the browning, and the pictures of clumped and scorched bowls;
 - that the boiling point is within 0.2 °C of the textbook's, at every meter;
 - working out the temperature at a point, and finding a segment's middle, which the claims share with the code;
@@ -122,6 +127,6 @@ The sound is only tested not to break the page, and nobody has listened to it. M
 | views/ | The markup |
 | cook, hands, meals, noises, options | The page's state |
 
-A page test can't read the page's vars or draw one thing by itself, so [test/bench.sh](test/bench.sh) copies the page, adds the views in test/bench, and runs their tests there. None of that ships.
+A page test can't read the page's vars, or draw one thing or one tasting by itself, so [test/bench.sh](test/bench.sh) copies the page, adds the views in test/bench, and runs their tests there. None of that ships.
 
-The page uses Stet's look, icons and dialog. It leaves out extra/data_table, since the bowls are a short list of pictures with nothing to sort, and toasts, since a verdict needs a picture and two buttons. With no icon-only buttons or shortcuts, it has no use for tooltips or widgets/shortcuts.
+The page uses Stet's look, icons and dialog. It leaves out extra/data_table, since the bowls are a short list of pictures with nothing to sort, and toasts, since a verdict needs a picture and buttons. With no icon-only buttons or shortcuts, it has no use for tooltips or widgets/shortcuts.
