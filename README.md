@@ -71,7 +71,7 @@ Whatever function changes it, method or not, a pot has 14 noodles or none, and n
 ### Proved of the page
 
 - Only the Serve button takes noodles out of the pot. After the opening pot, only Start again and the Next or Try again button under a bowl make a new one. These two are in [app.stet](site/src/app.stet), and cover every handler, including any that's added later.
-- Only the "Put them back" button returns noodles to the pot, and it can't reach the storage that holds the notebook. Clearing a tasting away leaves nothing to put back. That each way of closing one does so is only tested.
+- Only the "Put them back" button returns noodles to the pot, and it can't reach the storage that holds the notebook. Clearing a tasting away leaves nothing to put back. That "Back to the pot", Escape and a reload end the offer is only tested.
 - The notebook only records a bowl that has just been taken from the pot, with that pot's texture and lowest altitude. No handler can write its stamps or make an empty one.
 - A served bowl counts for the camp that the pot gave for its noodles. Showing that camp, and the offer to start again, are only tested.
 - Every picture is given the pot's own lid, bubbles and noodles, and no others. It places each end of the lid at that edge's height, whatever the steam is doing. It paints a bubble at its own radius, and traces all 24 segments of a noodle.
