@@ -127,6 +127,6 @@ The sound is only tested not to break the page, and nobody has listened to it. M
 | views/ | The markup |
 | cook, hands, meals, noises, options | The page's state |
 
-A page test can't read the page's vars, or draw one thing or one tasting by itself, so [test/bench.sh](test/bench.sh) copies the page, adds the views in test/bench, and runs their tests there. None of that ships.
+A page test can't read the page's vars, or draw one thing or one tasting by itself, so [test/bench.sh](test/bench.sh) copies the page, adds the views in test/bench, and runs their tests there. [test/boil.sh](test/boil.sh) runs the longest of those. None of that ships.
 
 The page uses Stet's look, icons and dialog. It leaves out extra/data_table, since the bowls are a short list of pictures with nothing to sort, and toasts, since a verdict needs a picture and buttons. With no icon-only buttons or shortcuts, it has no use for tooltips or widgets/shortcuts.

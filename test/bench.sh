@@ -9,7 +9,12 @@ trap 'rm -rf "$copy"' EXIT
 mkdir -p "$copy/site/src/bench"
 cp package.stet "$copy"
 cp -R site/index.html site/style.css site/src "$copy/site"
-cp test/bench/easel.* test/bench/sampler.* test/bench/witness.* "$copy/site/src/bench"
+for name in easel sampler witness; do cp "test/bench/$name.stet" "$copy/site/src/bench"; done
+
+# The boil takes as long as all the other tests, so it's left for boil.sh to ask for.
+[ $# -gt 0 ] || set -- easel sampler witness
+for name in helpers "$@"; do cp "test/bench/$name.tests" "$copy/site/src/bench"; done
+
 awk '
   $0 == "import ./cook" { print "import ./bench/easel\nimport ./bench/sampler\nimport ./bench/witness" }
   $0 == "  </main>" { print "    <witness.Witness/>\n    <easel.Easel/>\n    <sampler.Sampler/>" }
