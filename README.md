@@ -45,41 +45,46 @@ A reload or Start again loses the pot without asking. A saved notebook that can'
 
 ### Proved of the pot
 
-These hold for every method of a pot, including any that's added later, in [pot.stet](site/src/pot/pot.stet). A new pot has no bubbles, steam or noodles, and its lid is shut.
+These hold for every method of a pot in [pot.stet](site/src/pot/pot.stet), including any that's added later. A tick is one step of the simulation, and a third of a second on the cook's watch. A new pot has no bubbles, steam or noodles, and its lid is shut.
 
 - **Bubbles.** A bubble forms or grows only where the water is at or above the boiling point for the pot's altitude.
-- **The lid.** Neither edge rises unless the steam's push exceeds its weight, stones included. The push only grows when a bubble ends at the surface. After a tick that ends with more push than weight the lid is open, and in any other tick an open lid comes down a little.
-- **Noodles.** Every noodle keeps its 24 segments, and no segment ever loses softness. At each tick, a segment softens by an amount that depends only on the temperature where it is, until it's mush, and nothing else softens it. Only `take_noodles` removes any, and it removes them all. Only `add_noodles` and `put_back` put any in, and only into an empty pot. `add_noodles` gives 14 dry ones.
-- **Sticking.** A stuck noodle stays stuck, by the same segment and at the same place, until the spoon scrapes that segment or the batch is taken out. That takes a hand on the spoon, some speed, and a spoon within sweeping distance. A scrape always frees it.
-- **Scorching.** A segment's scorch never goes down, and only goes up while it's stuck within reach of a lit flame. Nothing but a tick moves, sticks, frees or scorches a noodle that's in the pot, and a new bundle is free and unscorched.
-- **Putting back.** Noodles can be put back just when they were taken out under 90% done with no segment fully scorched, and the bowl hasn't since been put back, emptied or replaced by a new bundle. They're the 14 that were last taken out. Each segment is exactly as done and as scorched as it was, and lies where it lay. None is stuck, and every count towards sticking is zero. Nothing else about the pot changes.
-- **The journey.** The pot keeps the lowest and highest altitude that it has been at since the noodles went in dry, even while time is paused or they're in the bowl. Their time goes on by one at each tick that they spend in the pot, and only a new bundle restarts it.
+- **The lid.** Neither edge rises unless the steam's push exceeds the lid's weight, stones included. The push only grows when a bubble bursts at the surface. If a tick ends with more push than weight, the lid is open. In any other tick, an open lid comes down a little.
+- **Noodles.** Every noodle keeps its 24 segments, and no segment ever loses softness. At each tick, a segment softens by an amount that depends only on the temperature where it is, until it's mush. Nothing else softens it.
+- **In and out.** Noodles only leave by being served, and all together. They only go into an empty pot, either as 14 dry ones that are free and unscorched, or by being put back. While they're in it, only a tick moves, sticks, frees or scorches them.
+- **Sticking.** A stuck noodle stays stuck, by the same segment and at the same place, until it's served or the spoon scrapes that segment, which frees it. Only a spoon that's held, moving and close by can scrape. That such a spoon does scrape is only tested.
+- **Scorching.** A segment's scorch never goes down, and only goes up while it's stuck within reach of a lit flame.
+- **Which bowls go back.** The pot takes back the last bowl that was served if it was judged under 90% done and not fully scorched. It takes no other, and takes that one only once. Emptying the bowl or adding dry noodles ends the chance.
+- **What comes back.** All 14 noodles return. Each segment is exactly as done and as scorched as it was, and lies where it lay. None is stuck or has begun to settle. Taking them back changes nothing else about the pot.
+- **The journey.** The pot remembers the lowest and highest altitude that it has been at since the noodles went in dry, even while time is paused or they're in the bowl. Their time counts the ticks that they spend in the pot, and only adding dry noodles restarts it.
 
 Whatever function changes it, method or not, a pot has 14 noodles or none, and never has a bowl to put back while it has noodles.
 
 ### Proved of its parts
 
-- A softer segment never has more stiffness, and has none from a third of the way to al dente. The steps that straighten, drift and confine a noodle are given its segments' own stiffness. What they do with it is only tested.
+- A softer segment is never stiffer, and is limp from a third of the way to al dente. The code that moves a noodle is given each segment's own stiffness. How the noodle then moves is only tested.
 - A bubble that lasts a tick grows in boiling water, up to its largest size, and shrinks in any other.
-- A segment only sticks if it's at least 30% done, is in the lowest sixth of the water, and has a full count. The sum that adds to a count follows the rule above, and freeing a noodle clears all its counts. That a segment does stick on time, and which one, are only tested.
+- A segment only sticks if it's at least 30% done and in the lowest sixth of the water. Freeing a noodle restarts every segment's wait. That it sticks after its two minutes, no sooner and no later, is only tested, and so is which segment sticks.
 - The boiling point falls with every meter of the climb.
 - Noodles soften faster for each tenth of a degree from 45 to 100 °C, and not at all below that.
 - The narrator is told that the lid is dancing whenever it's up. Choosing the words for that is only tested.
-- A new notebook is empty, and nothing that's done to one loses a stamp or gives one without an al dente bowl. It keeps the latest twelve bowls, in order.
-- Recording a bowl stamps only the camp that it counts for, only if it's al dente, and never a camp above the lowest altitude in its record. A bowl that's served al dente has no segment under 70% or over 160% done, in whole percents rounded down. Nor has it a stuck noodle or a fully scorched segment. Working out its mean is only tested, and so is that its firmest and softest segments aren't reported as worse than they are.
+- A new notebook is empty. It never loses a stamp, or gains one without an al dente bowl. It keeps the latest twelve bowls, in order.
+- Recording an al dente bowl stamps the camp that it counts for, and no other. That's never a camp above the lowest place that it has been.
+- An al dente bowl has no stuck noodle, no fully scorched segment, and no segment under 70% or over 160% done, in whole percents rounded down.
 
 ### Proved of the page
 
-- Only the Serve button takes noodles out of the pot. After the opening pot, only Start again and the Next or Try again button under a bowl make a new one. These two are in [app.stet](site/src/app.stet), and cover every handler, including any that's added later.
-- Only the "Put them back" button returns noodles to the pot, and it can't reach the storage that holds the notebook. Clearing a tasting away leaves nothing to put back. That "Back to the pot", Escape and a reload end the offer is only tested.
-- The notebook only records a bowl that has just been taken from the pot, with that pot's texture and lowest altitude. No handler can write its stamps or make an empty one.
-- A served bowl counts for the camp that the pot gave for its noodles. Showing that camp, and the offer to start again, are only tested.
+- Only the Serve button takes noodles out of the pot. Once the page is open, only Start again and a tasting's Next or Try again make a new pot. Both rules are in [app.stet](site/src/app.stet), and cover any control that's added later.
+- Only the "Put them back" button returns noodles to the pot, and it can't reach the storage that holds the notebook. That the button does return them, and leaves the water, the burner and the lid alone, is only tested. A double tap on it can move a slider behind it (see [REVIEWS.md](REVIEWS.md)).
+- Clearing a tasting away leaves nothing to put back. That the offer lasts until then, and that "Back to the pot", Escape and a reload end it, are only tested.
+- The notebook only records a bowl that has just been taken from the pot, with those noodles' own doneness and lowest altitude. No control can write its stamps directly or make an empty notebook. That every served bowl is recorded, and is still there after a reload, is only tested.
+- A served bowl counts for the camp that the pot gave for its noodles. Naming that camp, in the controls and in the tasting, is only tested, and so is the offer to start again.
 - Every picture is given the pot's own lid, bubbles and noodles, and no others. It places each end of the lid at that edge's height, whatever the steam is doing. It paints a bubble at its own radius, and traces all 24 segments of a noodle.
 - No index, range or whole-number sum in the page's own code can fail, apart from three 64-bit counts of ticks.
 
 ### Where the proofs stop
 
-- They're about calls that return. They don't rule out a panic inside Stet's libraries, or an error from the browser.
+- The rules on stamps and on putting back go by a bowl's figures. Working out its mean, its worst scorch and its count of stuck noodles is only tested. So is that its firmest and softest segments aren't reported as worse than they are. A slip there could let a scorched bowl go back, stamp a chalky one, or deny a good one its stamp.
+- The proofs are about calls that return. They don't rule out a panic inside Stet's libraries, or an error from the browser.
 - Those about the page rely on Stet's model of pages, which is experimental.
 - They end at the calls to our own drawing helpers. No claim covers what's done with the canvas's pen, or the pixels.
 - Code in cook.stet or meals.stet could keep a copy of the pot or the notebook and put it back later, and a task could make the opening pot or an empty notebook again. A function in pot.stet or notebook.stet that isn't a method could change one in ways that no method may, and any code could write to the browser's storage. None of these happens today. A test works the page's controls over half-cooked noodles, to see that only serving and starting again set them back.
@@ -94,7 +99,7 @@ Whatever function changes it, method or not, a pot has 14 noodles or none, and n
 - which tastings offer "Put them back", and that it leaves the pace alone, brings the noodles back at rest and moves the focus to Stir;
 - that a press within 16 screen pixels of a ring takes the spoon, and one just beyond that doesn't;
 - that every tasting's buttons show without scrolling on a touch screen of 320 by 568;
-- the count of stuck noodles and the worst scorch, the narrator's warnings, the rings, the browning, and the pictures of clumped and scorched bowls;
+- showing the count of stuck noodles and the worst scorch, the narrator's warnings, the rings, the browning, and the pictures of clumped and scorched bowls;
 - that the boiling point is within 0.2 °C of the textbook's, at every meter;
 - working out the temperature at a point, and finding a segment's middle, which the claims share with the code;
 - how the water flows and heats, and that bubbles do form;
