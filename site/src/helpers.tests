@@ -12,6 +12,39 @@ pub fn open_camp() -> BrowserTab {
   tab
 }
 
+// The same on a touch screen.
+pub fn open_phone(width: Int, height: Int) -> BrowserTab {
+  tab = open_blank_tab()
+  tab.add_touch_screen()
+  tab.resize(width, height)
+  tab.set_frame_rate(5)
+  tab.visit("/")
+  wait(400ms)
+  tab
+}
+
+// Scrolls to this far below the top of the page.
+pub fn scroll_to(tab: BrowserTab, offset: F64) {
+  tab.hover(css("#height"))
+  tab.scroll_by(css("#height"), 0.0, offset - scrolled(tab))
+}
+
+pub fn scrolled(tab: BrowserTab) -> F64 { -tab.bounding_box(css("main")).y }
+
+// Leaves dry noodles in a paused pot, with the page at its top.
+pub fn start_batch(tab: BrowserTab, camp: Str) {
+  for button in ["Pause", camp, "Start again with cold water"] { tab.click(button) }
+  scroll_to(tab, 0.0)
+}
+
+// Where Altitude, Flame and Position stand, and what the page says of the pot.
+pub fn settings(tab: BrowserTab) -> Text {
+  knobs = ["Altitude", "Flame", "Position"].map(label => tab.value(label)).join(" ")
+  "{knobs} | {text_of(tab, "#height, #counts-for, #flame")}"
+}
+
+pub const on_the_summit = "8849 70 40 | 8,849 m | Counts for Summit. | 70%"
+
 pub fn text_of(tab: BrowserTab, selector: Str) -> Text { tab.texts(css(selector)).join(" | ") }
 
 // The number that a figure such as "81.9 °C" or "45%" begins with.

@@ -1,0 +1,70 @@
+import test_tabs { BrowserTab, wait }
+import ../helpers { on_the_summit, open_phone, scroll_to, scrolled, settings, start_batch }
+
+with test_tabs
+
+fn open_on_the_summit(width: Int, height: Int) -> BrowserTab {
+  tab = open_phone(width, height)
+  start_batch(tab, "Summit")
+  tab
+}
+
+// Puts a finger on a slider, at a share of its width, and gives that point of the window.
+fn touch(tab: BrowserTab, label: Str, share: F64) -> (F64, F64) {
+  box = tab.bounding_box(label)
+  tab.finger_down(label, box.width * share, box.height / 2.0)
+  (box.x + box.width * share, box.y + box.height / 2.0)
+}
+
+fn move_to(tab: BrowserTab, label: Str, x: F64, y: F64) {
+  box = tab.bounding_box(label)
+  tab.finger_move(label, x - box.x, y - box.y)
+}
+
+// Scrolls a slider to near the bottom of the window, where the picture doesn't cover it.
+fn bring_into_reach(tab: BrowserTab, label: Str, height: Int) {
+  scroll_to(tab, max(0.0, scrolled(tab) + tab.bounding_box(label).y - F64(height - 60)))
+}
+
+test "a swipe up from a slider scrolls the page, and leaves a summit batch alone" {
+  set_time_limit(240s)
+
+  // The knob is at 0.966 of Altitude's width.
+  (width, height, label, share, rest, drift) = each(
+    (390, 844, "Altitude", 0.5, 0s, 0.0),
+    (390, 844, "Altitude", 0.5, 1s, 0.0),
+    (390, 844, "Altitude", 0.966, 0s, -15.0),
+    (844, 390, "Altitude", 0.5, 0s, 0.0),
+    (320, 568, "Altitude", 0.5, 0s, 0.0),
+    (390, 844, "Flame", 0.1, 0s, 0.0),
+    (390, 844, "Position", 0.9, 0s, 0.0),
+  )
+  tab = open_on_the_summit(width, height)
+  bring_into_reach(tab, label, height)
+  at_first = scrolled(tab)
+  (x, y) = touch(tab, label, share)
+  wait(rest)
+  move_to(tab, label, x + drift, y - 160.0)
+  tab.finger_up()
+  wait(4s)
+  expect scrolled(tab) > at_first + 100.0
+  expect settings(tab) == on_the_summit
+}
+
+const half_way_down = "4425 70 40 | 4,425 m | Counts for Namche. | 70%"
+
+test "a tap sets a slider" {
+  tab = open_on_the_summit(390, 844)
+  expect touch(tab, "Altitude", 0.5).0 == 195.0
+  tab.finger_up()
+  wait(4s)
+  expect settings(tab) == half_way_down
+}
+
+test "a sideways drag moves a slider before the finger lifts" {
+  tab = open_on_the_summit(390, 844)
+  (_, y) = touch(tab, "Altitude", 0.966)
+  move_to(tab, "Altitude", 195.0, y)
+  wait(4s)
+  expect settings(tab) == half_way_down
+}
