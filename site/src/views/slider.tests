@@ -1,4 +1,5 @@
-import test_tabs { BrowserTab, wait }
+import random
+import test_tabs { BrowserTab, css, wait }
 import ../helpers { on_the_summit, open_phone, scroll_to, scrolled, settings, start_batch }
 
 with test_tabs
@@ -67,4 +68,60 @@ test "a sideways drag moves a slider before the finger lifts" {
   move_to(tab, "Altitude", 195.0, y)
   wait(4s)
   expect settings(tab) == half_way_down
+}
+
+// A finger lands some way along a slider, may rest, and then goes two straight legs.
+data Stroke { percent: Int, rests: Bool, legs: List<(Int, Int)> }
+
+// Whether the page scrolled at any point of the stroke, and whether the settings changed at any.
+fn effects_of(tab: BrowserTab, label: Str, stroke: Stroke) -> (Bool, Bool) {
+  at_first = scrolled(tab)
+  var has_scrolled = false, seen = Set.of([settings(tab)])
+  var (x, y) = touch(tab, label, F64(stroke.percent) / 100.0)
+  if stroke.rests { wait(1s) }
+  seen.add(settings(tab))
+  for (across, down) in stroke.legs {
+    x = (x + F64(across)).clamp(1.0, 389.0)
+    y = min(y + F64(down), 843.0)
+    move_to(tab, label, x, y)
+    if scrolled(tab) != at_first { has_scrolled = true }
+    seen.add(settings(tab))
+  }
+
+  tab.finger_up()
+  wait(200ms)
+  seen.add(settings(tab))
+  (has_scrolled, seen.size > 1)
+}
+
+// Half of the legs are short, since the browser makes up its mind in a finger's first few pixels.
+fn draw_stroke(seed: Int) -> Stroke {
+  var dice = random.new(seed), legs = List<(Int, Int)>()
+  for _ in 0..2 {
+    reach = if dice.below(2) == 0 { 20 } else { 120 }
+    legs.push((dice.below(2 * reach) - reach, dice.below(reach + 20) - reach))
+  }
+
+  Stroke { percent: 2 + dice.below(97), rests: dice.below(4) == 0, legs }
+}
+
+// It finds the sliders on the page, so it will try any that are added later.
+test "whatever path a finger takes from a slider, it never both scrolls and changes a setting" {
+  set_time_limit(480s)
+
+  tab = open_on_the_summit(390, 844)
+  labels = tab.texts(css("label[for], label:has([type=range])"))
+  expect labels.size == tab.count(css("[type=range]"))
+  for seed in 0..45 {
+    (label, stroke) = (labels[seed % labels.size], draw_stroke(seed))
+    bring_into_reach(tab, label, 760)
+    (has_scrolled, has_changed) = effects_of(tab, label, stroke)
+    expect not (has_scrolled and has_changed)
+
+    (across, down) = stroke.legs[0]
+    if -down > across.abs() + 30 { expect has_scrolled }
+
+    // The pot arrives before the next stroke.
+    if has_changed { wait(3s) }
+  }
 }
