@@ -35,6 +35,10 @@ Times are on the cook's watch, and nothing sticks or scorches while it's paused.
 - **What's left alone.** The water, the burner, the lid, the pace and the notebook don't change, even on a double click, whose second half would land on the picture. The next serving is another bowl.
 - **What isn't a clean start.** Each segment keeps its scorch, since a scorch never goes down. The batch still counts for the lowest place that it has been since it went in dry, in the pot or in the bowl. Otherwise noodles that were cooked by the sea could be served and put back on the summit, and earn its stamp.
 
+### Fingers, double presses and larger text
+
+- **A finger on a slider** does nothing until it lifts or moves. If it lifts where it landed, that's a tap, and sets the slider. Otherwise its first few pixels decide: more across than up or down drags the slider, and the page stays still. Any other way leaves the slider alone until the finger lifts, and can scroll the page. A finger that lands while the page is scrolling or coasting leaves it alone too.
+
 ### Time and saving
 
 The cook's watch runs twenty times as fast as yours, and Fast triples that. Fast only makes the same things happen sooner, so the climb from the sea to the summit takes a minute on the watch at either pace. Paused, it takes three of your seconds and none on the watch. If your device asks for less motion, the page starts paused.

@@ -31,6 +31,23 @@ pub fn scroll_to(tab: BrowserTab, offset: F64) {
 
 pub fn scrolled(tab: BrowserTab) -> F64 { -tab.bounding_box(css("main")).y }
 
+pub type Pointer = mouse | finger
+
+// Presses and lets go at a point of the window, whatever lies there.
+pub fn press_at(tab: BrowserTab, pointer: Pointer, x: F64, y: F64) {
+  match pointer {
+    :mouse => {
+      tab.point_at(css("main"), x, y + scrolled(tab))
+      tab.pointer_down()
+      tab.pointer_up()
+    }
+    :finger => {
+      tab.finger_down(css("main"), x, y + scrolled(tab))
+      tab.finger_up()
+    }
+  }
+}
+
 // Leaves dry noodles in a paused pot, with the page at its top.
 pub fn start_batch(tab: BrowserTab, camp: Str) {
   for button in ["Pause", camp, "Start again with cold water"] { tab.click(button) }

@@ -7,6 +7,7 @@ import ../pot/mountain { camp_reached }
 import ../pot/tasting { Texture, least_al_dente, most_al_dente }
 import ../pot/watch
 import ./lid_controls { LidControls }
+import ./slider { Slider }
 import ./tools { Tools }
 import ./trail { Trail }
 
@@ -32,17 +33,11 @@ view BurnerControls() {
     </h2>
     <label class="inline">
       "Flame"
-      <input type="range" min="0" max="100" value={@burner.flame} on.input={cook.set_flame(value)}/>
+      <Slider setting={@burner.flame} most={100} on.slide={cook.set_flame(value)}/>
     </label>
     <label class="inline">
       "Position"
-      <input
-        type="range"
-        min="0"
-        max="100"
-        value={@burner.place}
-        on.input={cook.move_burner(value)}
-      />
+      <Slider setting={@burner.place} most={100} on.slide={cook.move_burner(value)}/>
     </label>
   </section>
 }

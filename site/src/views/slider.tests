@@ -1,6 +1,8 @@
 import random
 import test_tabs { BrowserTab, css, wait }
-import ../helpers { on_the_summit, open_phone, scroll_to, scrolled, settings, start_batch }
+import ../helpers {
+  canvas, on_the_summit, open_phone, press_at, scroll_to, scrolled, settings, start_batch,
+}
 
 with test_tabs
 
@@ -68,6 +70,53 @@ test "a sideways drag moves a slider before the finger lifts" {
   move_to(tab, "Altitude", 195.0, y)
   wait(4s)
   expect settings(tab) == half_way_down
+}
+
+test "a tap on a slider, or a little below it, sets it to what a click on it does" {
+  (label, x, y) = each(("Altitude", 77.0, 30.0), ("Flame", 40.0, 12.0), ("Position", 250.0, 12.0))
+  tab = open_on_the_summit(390, 844)
+  bring_into_reach(tab, label, 844)
+  at_first = tab.value(label)
+  box = tab.bounding_box(label)
+  press_at(tab, :mouse, box.x + x, box.y + 12.0)
+  clicked = tab.value(label)
+  expect clicked != at_first
+
+  tab.type(label, at_first)
+  press_at(tab, :finger, box.x + x, box.y + y)
+  expect tab.value(label) == clicked
+}
+
+test "after a finger has used a slider, its keys work and its knob follows a camp's button" {
+  tab = open_on_the_summit(390, 844)
+  (x, y) = touch(tab, "Altitude", 0.5)
+  move_to(tab, "Altitude", x + each(0.0, 80.0), y - each(0.0, 40.0))
+  tab.finger_up()
+  tab.tap("Namche")
+  expect tab.value("Altitude") == "3440"
+  tab.press_in("Altitude", "left")
+  wait(3s)
+  expect settings(tab) == "3439 70 40 | 3,439 m | Counts for Kathmandu. | 70%"
+}
+
+test "a second finger that lands on a slider while the first scrolls leaves it alone" {
+  tab = open_on_the_summit(390, 844)
+  tab.finger_down(css(".doneness"), 100.0, 10.0, finger: 2)
+  tab.finger_move(css(".doneness"), 100.0, -50.0, finger: 2)
+  _ = touch(tab, "Altitude", 0.5)
+  tab.finger_up()
+  tab.finger_up(finger: 2)
+  wait(4s)
+  expect scrolled(tab) > 0.0 and settings(tab) == on_the_summit
+}
+
+test "one finger can drag a slider while another stirs" {
+  tab = open_on_the_summit(390, 844)
+  tab.finger_down(canvas, 195.0, 240.0, finger: 2)
+  (_, y) = touch(tab, "Altitude", 0.966)
+  move_to(tab, "Altitude", 195.0, y)
+  wait(4s)
+  expect tab.count(css("canvas.holding")) == 1 and settings(tab) == half_way_down
 }
 
 // A finger lands some way along a slider, may rest, and then goes two straight legs.

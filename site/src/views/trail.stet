@@ -2,6 +2,7 @@
 import ../cook
 import ../meals
 import ../pot/mountain { Altitude, Camp, summit }
+import ./slider { Slider }
 
 // The picture is 100 by 100. This is how far down it the skyline is, at some altitudes.
 const skyline: List<(Altitude, F64)> = [
@@ -64,14 +65,12 @@ pub view Trail() {
         </button>
       }
     </div>
-    <input
+    <Slider
       id="altitude"
-      type="range"
-      min="0"
-      max={summit}
       aria-valuetext="{cook.destination} meters"
-      value={cook.destination}
-      on.input={cook.head_for(value)}
+      setting={cook.destination}
+      most={summit}
+      on.slide={cook.head_for(value)}
     />
   </section>
 }
