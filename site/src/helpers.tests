@@ -35,14 +35,16 @@ pub type Pointer = mouse | finger
 
 // Presses and lets go at a point of the window, whatever lies there.
 pub fn press_at(tab: BrowserTab, pointer: Pointer, x: F64, y: F64) {
+  layer = css(if tab.count(css("dialog")) > 0 { "dialog" } else { "main" })
+  box = tab.bounding_box(layer)
   match pointer {
     :mouse => {
-      tab.point_at(css("main"), x, y + scrolled(tab))
+      tab.point_at(layer, x - box.x, y - box.y)
       tab.pointer_down()
       tab.pointer_up()
     }
     :finger => {
-      tab.finger_down(css("main"), x, y + scrolled(tab))
+      tab.finger_down(layer, x - box.x, y - box.y)
       tab.finger_up()
     }
   }

@@ -1,0 +1,94 @@
+import test_tabs { BrowserTab, css, wait }
+import ../helpers {
+  on_the_summit, open_camp, open_phone, press_at, scroll_to, settings, start_batch, text_of,
+}
+
+with test_tabs
+
+fn middle_of(tab: BrowserTab, target: Str) -> (F64, F64) {
+  box = tab.bounding_box(target)
+  (box.x + box.width / 2.0, box.y + box.height / 2.0)
+}
+
+// Serves by the keyboard with the page scrolled this far, and waits until a press is a new one.
+fn serve_at(tab: BrowserTab, offset: F64) {
+  tab.focus("Serve")
+  scroll_to(tab, offset)
+  tab.press("enter")
+  wait(600ms)
+}
+
+fn tap_twice(tab: BrowserTab, label: Str, gap: Duration = 150ms) {
+  (x, y) = middle_of(tab, label)
+  press_at(tab, :finger, x, y)
+  wait(gap)
+  press_at(tab, :finger, x, y)
+}
+
+fn is_paused(tab: BrowserTab) -> Bool { tab.attribute("Pause", "aria-pressed") == "true" }
+
+fn bowls(tab: BrowserTab) -> Int { tab.count(css(".bowls li")) }
+
+test "a double tap on Put them back leaves Altitude alone, but a tap after 600 ms moves it" {
+  gap = each(150ms, 600ms)
+  tab = open_phone(390, 844)
+  start_batch(tab, "Summit")
+  serve_at(tab, 134.0)
+  tap_twice(tab, "Put them back", gap: gap)
+  wait(4s)
+  expect is_paused(tab) and bowls(tab) == 1
+  if gap == 150ms {
+    expect settings(tab) == on_the_summit and tab.is_focused("Stir")
+  } else {
+    expect settings(tab) == "2513 70 40 | 2,513 m | Counts for Kathmandu. | 70%"
+  }
+}
+
+test "a double tap on a tasting's button leaves the slider behind it alone" {
+  (width, height, offset, label) = each(
+    (568, 320, 618.0, "Put them back"),
+    (568, 320, 652.0, "Put them back"),
+    (390, 844, 82.0, "Try again"),
+  )
+  tab = open_phone(width, height)
+  start_batch(tab, "Namche")
+  serve_at(tab, offset)
+  tap_twice(tab, label)
+  wait(4s)
+  expect settings(tab) == "3440 70 40 | 3,440 m | Counts for Namche. | 70%"
+}
+
+fn open_paused() -> BrowserTab {
+  tab = open_camp()
+  tab.click("Pause")
+  tab
+}
+
+test "a double click on a tasting's button leaves time paused, and the focus where one click does" {
+  (label, noodles, focus) = each(
+    ("Put them back", "Crunchy, 0% at 0:08", "Stir"),
+    ("Back to the pot", "None in the pot", "Add noodles"),
+    ("Try again", "Crunchy, 0% at 0:00", "Serve"),
+  )
+  tab = open_paused()
+  tab.click("Serve")
+  tab.double_click(label)
+  expect is_paused(tab) and text_of(tab, "#noodles") == noodles
+  expect tab.is_focused(focus)
+}
+
+test "a double click outside a scorched tasting closes it, and does no more" {
+  set_time_limit(120s)
+
+  tab = open_camp()
+  tab.click("Fast")
+  wait(12s)
+  for button in ["Pause", "Serve"] { tab.click(button) }
+  expect text_of(tab, "dialog h2") == "Scorched" and tab.is_focused("Back to the pot")
+
+  card = tab.bounding_box(css("dialog"))
+  tab.point_at(css("dialog"), 300.0 - card.x, 480.0 - card.y)
+  tab.double_click(css("dialog"))
+  expect tab.count(css("dialog")) == 0 and is_paused(tab)
+  expect tab.is_focused("Add noodles")
+}
