@@ -1,6 +1,8 @@
+import random
 import test_tabs { BrowserTab, css, wait }
 import ../helpers {
-  on_the_summit, open_camp, open_phone, press_at, scroll_to, settings, start_batch, text_of,
+  Pointer, on_the_summit, open_camp, open_phone, press_at, scroll_to, scrolled, settings,
+  start_batch, text_of,
 }
 
 with test_tabs
@@ -91,4 +93,53 @@ test "a double click outside a scorched tasting closes it, and does no more" {
   tab.double_click(css("dialog"))
   expect tab.count(css("dialog")) == 0 and is_paused(tab)
   expect tab.is_focused("Add noodles")
+}
+
+// All that the page says, with its focus and how far it's scrolled.
+fn everything(tab: BrowserTab) -> Text {
+  "{tab.screen()} | {tab.texts(css("button:focus"))} | {scrolled(tab)}"
+}
+
+const closing_buttons = ["Put them back", "Back to the pot", "Try again"]
+
+fn refill(tab: BrowserTab) {
+  wait(600ms)
+  if tab.is_enabled("Add noodles") { tab.click("Add noodles") }
+}
+
+// Scrolling by steps puts each part of the page behind the tasting's buttons in turn.
+test "whatever lies behind a tasting, the second half of a double press does nothing" {
+  set_time_limit(480s)
+
+  (pointer, width, height) =
+    each((Pointer.finger, 390, 844), (Pointer.finger, 568, 320), (Pointer.mouse, 700, 900))
+  tab = open_phone(width, height)
+  start_batch(tab, "Namche")
+  var dice = random.new(1)
+  for step in 0..24 {
+    serve_at(tab, F64(30 * step))
+    (x, y) = middle_of(tab, closing_buttons[step % 3])
+    press_at(tab, pointer, x, y)
+    after_one = everything(tab)
+
+    wait(Duration.from_ms(dice.below(490)))
+    press_at(tab, pointer, x + F64(dice.below(23) - 11), y + F64(dice.below(23) - 11))
+    wait(200ms)
+    expect everything(tab) == after_one
+    refill(tab)
+  }
+}
+
+test "a second Enter or Space on a tasting's button does nothing either" {
+  key = each("enter", "space")
+  tab = open_paused()
+  for label in closing_buttons {
+    tab.click("Serve")
+    tab.press_in(label, key)
+    after_one = everything(tab)
+    wait(150ms)
+    tab.press(key)
+    expect everything(tab) == after_one
+    refill(tab)
+  }
 }
