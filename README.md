@@ -32,12 +32,13 @@ Times are on the cook's watch, and nothing sticks or scorches while it's paused.
 
 - **The offer.** The tasting of a "Crunchy" or "Chalky" bowl, and of no other, has "Put them back". The offer ends when the tasting closes in any other way, or on a reload. A bowl goes back once at most, and only into an empty pot, but a batch can go back as often as it's served underdone.
 - **What comes back.** That bowl's 14 noodles return, each lying at rest where it lay, and each segment exactly as done as it was. The batch's time goes on from the bowl's. None is stuck, and each has its full time again before it sticks. The focus moves to Stir.
-- **What's left alone.** The water, the burner, the lid, the pace and the notebook don't change, even on a double click, whose second half would land on the picture. The next serving is another bowl.
+- **What's left alone.** The water, the burner, the lid, the pace and the notebook don't change. The next serving is another bowl.
 - **What isn't a clean start.** Each segment keeps its scorch, since a scorch never goes down. The batch still counts for the lowest place that it has been since it went in dry, in the pot or in the bowl. Otherwise noodles that were cooked by the sea could be served and put back on the summit, and earn its stamp.
 
 ### Fingers, double presses and larger text
 
 - **A finger on a slider** does nothing until it lifts or moves. If it lifts where it landed, that's a tap, and sets the slider. Otherwise its first few pixels decide: more across than up or down drags the slider, and the page stays still. Any other way leaves the slider alone until the finger lifts, and can scroll the page. A finger that lands while the page is scrolling or coasting leaves it alone too.
+- **A double press.** After a press closes a tasting, another that begins within half a second and 16 screen pixels of its release does nothing, however long it's held. The focus stays where the first left it. For a key, that means the same key again, on the control that was given the focus. A later press, one further off, or one on the next tasting works as usual.
 
 ### Time and saving
 
@@ -78,7 +79,7 @@ Whatever function changes it, method or not, a pot has 14 noodles or none, and n
 ### Proved of the page
 
 - Only the Serve button takes noodles out of the pot. Once the page is open, only Start again and a tasting's Next or Try again make a new pot. Both rules are in [app.stet](site/src/app.stet), and cover any control that's added later.
-- Only the "Put them back" button returns noodles to the pot, and it can't reach the storage that holds the notebook. That the button does return them, and leaves the water, the burner and the lid alone, is only tested. A double tap on it can move a slider behind it (see [REVIEWS.md](REVIEWS.md)).
+- Only the "Put them back" button returns noodles to the pot, and it can't reach the storage that holds the notebook. That the button does return them, and leaves the water, the burner and the lid alone, is only tested.
 - Clearing a tasting away leaves nothing to put back. That the offer lasts until then, and that "Back to the pot", Escape and a reload end it, are only tested.
 - The notebook only records a bowl that has just been taken from the pot, with those noodles' own doneness and lowest altitude. No control can write its stamps directly or make an empty notebook. That every served bowl is recorded, and is still there after a reload, is only tested.
 - A served bowl counts for the camp that the pot gave for its noodles. Naming that camp, in the controls and in the tasting, is only tested, and so is the offer to start again.

@@ -7,6 +7,7 @@ import ./cook
 import ./meals
 import ./pot/notebook { Notebook }
 import ./pot/pot { Pot }
+import ./presses
 import ./views/bowl { Tasting }
 import ./views/chart { Chart }
 import ./views/controls { Controls }
@@ -28,6 +29,9 @@ claim never uses Notebook.record except [controls.Serve]
 // The notebook only records a bowl that has just come out of the pot.
 claim before Notebook.record(_, recorded) { cook.take_bowl returned some(recorded) }
 
+// However a tasting is closed, the page is first told to ignore a repeat of that press.
+claim before meals.clear_away() { presses.ignore_repeat called }
+
 view Page() {
   // The opening pot is only for the page's first moment.
   claim never uses cook.warmed_pot except [cook.pot]
@@ -35,7 +39,7 @@ view Page() {
   // An empty notebook only stands in until there's a saved one.
   claim never uses Notebook.new except [meals.saved]
 
-  <main>
+  <main on.pointerdown={presses.begin_pointer(event)} on.keydown={presses.begin_key(event)}>
     <div class="camp">
       <div class="stage">
         <Stage/>

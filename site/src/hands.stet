@@ -24,9 +24,6 @@ var burner_hands: List<BurnerHand> = []
 
 var button_stir = Stir()
 
-// A click on a button that lay over the picture, and has gone.
-var uncovering_click: PointerEvent? = none
-
 pub live is_holding = not (@spoon_hands.is_empty() and @burner_hands.is_empty())
 
 // `zoom` is how many screen pixels each of the pot's units takes.
@@ -36,16 +33,6 @@ pub fn zone_at(point: Vector, zoom: F64, noodles: [Noodle]) -> Zone {
   if not (-30.0 <= point.x <= space.width + 30.0) { return :scenery }
   if space.rim <= point.y <= space.depth + 12.0 { return :pot }
   if space.depth < point.y <= stove.ground + 16.0 { :stove } else { :scenery }
-}
-
-pub fn ignore_repeat_of(click: PointerEvent) { @uncovering_click = click }
-
-// Whether it's the second half of a double click, within half a second and a few pixels of the
-// first. Stet drops such a click, but not the press that begins it.
-pub fn is_repeat(press: PointerEvent) -> Bool {
-  click = @uncovering_click else return false
-  away = space.vector(press.client_x - click.client_x, press.client_y - click.client_y)
-  press.time_stamp - click.time_stamp < 500.0 and away.length() < 16.0
 }
 
 pub fn grab(pointer: Int, point: Vector, zone: Zone) {

@@ -153,6 +153,7 @@ test "the keyboard's focus moves on from a button that has just been disabled" {
   tab.press_in("Serve", "enter")
   tab.press("enter")
   expect tab.is_focused("Add noodles")
+  wait(600ms)
   tab.press("enter")
   expect tab.is_focused("Stir")
 }

@@ -1,10 +1,10 @@
 // The verdict on a bowl that has just been served.
 import widgets/dialog
-import ../hands
 import ../meals
 import ../pot/mountain { Camp, camp_reached }
 import ../pot/notebook { Bowl, Journey }
 import ../pot/watch
+import ../presses
 import ./bowl_picture { BowlPicture }
 
 // Such as "8:00 at 0 m", or "9:20 between 0 and 1,400 m".
@@ -17,7 +17,14 @@ pub fn summary(journey: Journey) -> Text {
 pub view Tasting(bowl: Bowl) {
   live verdict = bowl.texture.verdict()
 
-  <dialog.Dialog class="tasting" aria-label="Tasting" on.close={go_back()}>
+  <dialog.Dialog
+    class="tasting"
+    aria-label="Tasting"
+    on.pointerup={presses.note_pointer(event)}
+    on.keydown={presses.note_key(event)}
+    on.keyup={presses.note_key(event)}
+    on.close={go_back()}
+  >
     <BowlPicture texture={bowl.texture}/>
     <h2>{@verdict.title}</h2>
     <p>{@verdict.remark}</p>
@@ -39,6 +46,7 @@ pub view Tasting(bowl: Bowl) {
 action go_back() {
   skip if running
 
+  presses.ignore_repeat("add-noodles")
   meals.clear_away()
   await next_draw()
   Window.focus("add-noodles")
@@ -48,21 +56,27 @@ view PutBack() {
   // The notebook lives in the browser's storage, so this can't change it.
   claim never uses Storage
 
-  <button on.click={put_back(event)}>"Put them back"</button>
+  <button on.click={put_back()}>"Put them back"</button>
 }
 
 // Nothing behind the tasting can take the focus until it has gone.
-action put_back(click: PointerEvent) {
+action put_back() {
   skip if running
 
+  presses.ignore_repeat("stir")
   meals.put_back()
-  hands.ignore_repeat_of(click)
   await next_draw()
   Window.focus("stir")
 }
 
+// The browser gives the focus back to Serve.
+fn go_on(camp: Camp) {
+  presses.ignore_repeat("serve")
+  meals.cook_at(camp)
+}
+
 view Onward(camp: Camp, is_again: Bool) {
-  <button class="primary" on.click={meals.cook_at(camp)}>
+  <button class="primary" on.click={go_on(camp)}>
     if is_again { "Try again" } else { "Next: {camp.title}" }
   </button>
 }

@@ -120,6 +120,7 @@ test "whatever lies behind a tasting, the second half of a double press does not
     serve_at(tab, F64(30 * step))
     (x, y) = middle_of(tab, closing_buttons[step % 3])
     press_at(tab, pointer, x, y)
+    expect tab.count(css("dialog")) == 0
     after_one = everything(tab)
 
     wait(Duration.from_ms(dice.below(490)))
@@ -142,4 +143,56 @@ test "a second Enter or Space on a tasting's button does nothing either" {
     expect everything(tab) == after_one
     refill(tab)
   }
+}
+
+test "a second press that's held past the half second, or dragged away, still does nothing" {
+  pointer = each(Pointer.all)
+  tab = open_phone(390, 844)
+  start_batch(tab, "Summit")
+  serve_at(tab, 134.0)
+  (x, y) = middle_of(tab, "Put them back")
+  press_at(tab, pointer, x, y)
+  after_one = everything(tab)
+
+  slider = tab.bounding_box("Altitude")
+  (across, down) = (x - slider.x, y - slider.y)
+  if pointer == :finger {
+    tab.finger_down("Altitude", across, down)
+    wait(1s)
+    tab.finger_move("Altitude", across + 80.0, down)
+    tab.finger_up()
+  } else {
+    tab.point_at("Altitude", across, down)
+    tab.pointer_down()
+    wait(1s)
+    tab.point_at("Altitude", across + 80.0, down)
+    tab.pointer_up()
+  }
+
+  expect everything(tab) == after_one
+}
+
+test "a press just over 16 pixels from the one that closed a tasting works at once" {
+  pointer = each(Pointer.all)
+  tab = open_phone(390, 844)
+  start_batch(tab, "Summit")
+  serve_at(tab, 134.0)
+  (x, y) = middle_of(tab, "Put them back")
+  press_at(tab, pointer, x, y)
+  press_at(tab, pointer, x + 17.0, y)
+  expect tab.value("Altitude") == "2970"
+}
+
+test "after a key has closed a tasting, another key or another control works at once" {
+  tab = open_paused()
+  tab.click("Serve")
+  tab.press_in("Put them back", "enter")
+  if each(false, true) { tab.press("space") } else { tab.press_in("Play", "enter") }
+  expect not is_paused(tab)
+}
+
+// It finds the controls on the page, so it will check any that are added later.
+test "no control leaves it to Stet to say what a double press is" {
+  tab = open_camp()
+  expect tab.count(css(":is(button, .switches *):not([data-allow-double-press])")) == 0
 }

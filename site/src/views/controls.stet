@@ -3,6 +3,7 @@ import icons { Icon }
 import ../cook
 import ../hands
 import ../meals
+import ../pot/burner { Percent }
 import ../pot/mountain { camp_reached }
 import ../pot/tasting { Texture, least_al_dente, most_al_dente }
 import ../pot/watch
@@ -11,6 +12,8 @@ import ./slider { Slider }
 import ./tools { Tools }
 import ./trail { Trail }
 
+// Stet would drop a quick tap that's well over 16 pixels from one that closed a tasting. That rule
+// is in presses.stet, so each button and switch here says `data-allow-double-press`.
 pub view Controls() {
   <div class="controls">
     <Trail/>
@@ -20,6 +23,8 @@ pub view Controls() {
     <Tools/>
   </div>
 }
+
+fn percent(setting: Int) -> Percent { Percent.of(setting) else panic("its slider ends at 100") }
 
 view BurnerControls() {
   live burner = cook.pot.burner
@@ -33,11 +38,11 @@ view BurnerControls() {
     </h2>
     <label class="inline">
       "Flame"
-      <Slider setting={@burner.flame} most={100} on.slide={cook.set_flame(value)}/>
+      <Slider setting={@burner.flame} most={100} on.slide={cook.set_flame(percent(value))}/>
     </label>
     <label class="inline">
       "Position"
-      <Slider setting={@burner.place} most={100} on.slide={cook.move_burner(value)}/>
+      <Slider setting={@burner.place} most={100} on.slide={cook.move_burner(percent(value))}/>
     </label>
   </section>
 }
@@ -68,9 +73,18 @@ view NoodleControls() {
       <CountsFor/>
     </div>
     <div class="buttons">
-      <button id="stir" on.click={hands.stir()}><Icon name={icons.rotate_cw}/>"Stir"</button>
-      <button on.click={cook.splash()}><Icon name={icons.droplets}/>"Cold splash"</button>
-      <button id="add-noodles" disabled={cook.texture is not none} on.click={add_noodles()}>
+      <button id="stir" data-allow-double-press="" on.click={hands.stir()}>
+        <Icon name={icons.rotate_cw}/>"Stir"
+      </button>
+      <button data-allow-double-press="" on.click={cook.splash()}>
+        <Icon name={icons.droplets}/>"Cold splash"
+      </button>
+      <button
+        id="add-noodles"
+        disabled={cook.texture is not none}
+        data-allow-double-press=""
+        on.click={add_noodles()}
+      >
         <Icon name={icons.wheat}/>"Add noodles"
       </button>
       <Serve/>
@@ -101,7 +115,13 @@ view CountsFor() {
 }
 
 view Serve() {
-  <button class="primary" disabled={cook.texture is none} on.click={meals.serve()}>
+  <button
+    id="serve"
+    class="primary"
+    disabled={cook.texture is none}
+    data-allow-double-press=""
+    on.click={meals.serve()}
+  >
     <Icon name={icons.soup}/>"Serve"
   </button>
 }

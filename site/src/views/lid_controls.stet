@@ -29,6 +29,7 @@ pub view LidControls() {
           <button
             aria-label={stones.with_noun("stone", "stones")}
             aria-pressed={cook.pot.lid.stones == stones}
+            data-allow-double-press=""
             on.click={cook.set_stones(stones)}
           >
             "{stones}"

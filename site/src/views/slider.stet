@@ -5,7 +5,7 @@ import ../gestures/finger { Finger }
 import ../pot/space { Vector }
 
 // It runs from 0 to `most`.
-pub view Slider(setting: Int, most: Int, on.slide: Int, ...input) {
+pub view Slider(setting: Int, most: Size, on.slide: Int, ...input) {
   var touch = Finger.lifted
   var is_pressed = false
   live knob = "{setting}"
@@ -31,12 +31,11 @@ pub view Slider(setting: Int, most: Int, on.slide: Int, ...input) {
     })
   }
 
-  // A touch can't be canceled while the page coasts, and is no press while another scrolls it.
+  // A touch can't be canceled while the page coasts, and is no press while another scrolls it. The
+  // second half of a double tap has been canceled already.
   fn land(event: TouchEvent) {
-    @touch = :passing
-    if event.cancelable and @is_pressed and point_of(event) is some(point) {
-      @touch = :resting(point)
-    }
+    is_ours = event.cancelable and @is_pressed and not event.default_prevented
+    @touch = if is_ours and point_of(event) is some(point) { :resting(point) } else { :passing }
   }
 
   fn move(slider: HTMLInputElement, event: TouchEvent) {

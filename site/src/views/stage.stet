@@ -6,6 +6,7 @@ import ../hands { Zone }
 import ../options
 import ../pot/field
 import ../pot/space { Vector }
+import ../presses
 import ../scene/camera { Camera, Clearing }
 import ../scene/scene { Shot }
 
@@ -22,7 +23,7 @@ pub view Stage() {
     aria-label="A cutaway pot on a burner"
     on.mount={await animate(element)}
     on.pointerdown={
-      if event.button == 0 and not hands.is_repeat(event) {
+      if event.button == 0 and not presses.is_repeat(event) {
         hands.grab(event.id, point_of(event), zone_of(event))
       }
     }

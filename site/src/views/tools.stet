@@ -10,27 +10,33 @@ pub view Tools() {
       "Time"
       <div class="segmented" role="group" aria-label="Time">
         for pace in Pace.all {
-          <button aria-pressed={cook.pace == pace} on.click={cook.set_pace(pace)}>
+          <button
+            aria-pressed={cook.pace == pace}
+            data-allow-double-press=""
+            on.click={cook.set_pace(pace)}
+          >
             {pace.label}
           </button>
         }
       </div>
     </div>
     <div class="switches">
-      <label>
+      <label data-allow-double-press="">
         <input
           type="checkbox"
           role="switch"
           checked={options.shows_heat}
+          data-allow-double-press=""
           on.change={options.show_heat(checked)}
         />
         "Heat camera"
       </label>
-      <label>
+      <label data-allow-double-press="">
         <input
           type="checkbox"
           role="switch"
           checked={noises.is_on}
+          data-allow-double-press=""
           on.change={noises.turn(checked)}
         />
         "Sound"
@@ -41,7 +47,7 @@ pub view Tools() {
 }
 
 view StartAgain() {
-  <button on.click={cook.set_up_at(cook.destination)}>
+  <button data-allow-double-press="" on.click={cook.set_up_at(cook.destination)}>
     <Icon name={icons.cooking_pot}/>"Start again with cold water"
   </button>
 }

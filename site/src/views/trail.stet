@@ -58,6 +58,7 @@ pub view Trail() {
           style.left="{across(camp.altitude)}%"
           style.top="{down(camp.altitude)}%"
           aria-pressed={cook.destination == camp.altitude}
+          data-allow-double-press=""
           on.click={cook.head_for(camp.altitude)}
         >
           {camp.title}
@@ -70,7 +71,7 @@ pub view Trail() {
       aria-valuetext="{cook.destination} meters"
       setting={cook.destination}
       most={summit}
-      on.slide={cook.head_for(value)}
+      on.slide={cook.head_for(Altitude.of(value) else panic("the slider ends at the summit"))}
     />
   </section>
 }
