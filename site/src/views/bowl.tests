@@ -196,3 +196,37 @@ test "no control leaves it to Stet to say what a double press is" {
   tab = open_camp()
   expect tab.count(css(":is(button, .switches *):not([data-allow-double-press])")) == 0
 }
+
+test "a click outside a crunchy tasting leaves it open, with the focus on Put them back" {
+  tab = open_paused()
+  tab.click("Serve")
+  wait(600ms)
+  press_at(tab, :mouse, 300.0, 480.0)
+  expect text_of(tab, "dialog h2") == "Crunchy" and tab.is_focused("Put them back")
+  tab.click("Put them back")
+  expect text_of(tab, "#noodles") == "Crunchy, 0% at 0:08"
+}
+
+test "Enter twice on Serve serves a crunchy bowl and puts it back" {
+  tab = open_paused()
+  tab.press_in("Serve", "enter")
+  wait(150ms)
+  tab.press("enter")
+  expect text_of(tab, "#noodles") == "Crunchy, 0% at 0:08" and bowls(tab) == 1
+  expect tab.is_focused("Stir") and is_paused(tab)
+}
+
+test "holding Enter on Serve serves one bowl and leaves its tasting open, until Escape" {
+  tab = open_paused()
+  tab.focus("Serve")
+  tab.key_down("enter")
+  for _ in 0..4 {
+    wait(300ms)
+    tab.key_repeat("enter")
+  }
+
+  tab.key_up("enter")
+  expect text_of(tab, "dialog h2") == "Crunchy" and bowls(tab) == 1
+  tab.press("escape")
+  expect tab.count(css("dialog")) == 0 and text_of(tab, "#noodles") == "None in the pot"
+}
