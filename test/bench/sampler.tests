@@ -46,18 +46,18 @@ fn taste(tab: BrowserTab, texture: Texture) {
   expect tab.texts(css("dialog h2")) == [texture.verdict().title]
 }
 
-test "only a crunchy or a chalky bowl has the button that puts it back" {
+test "only a crunchy or a chalky bowl has the button that puts it back, which opens with the focus" {
   set_time_limit(120s)
 
   tab = open_with_stamps("[]")
   for texture in underdone {
     taste(tab, texture)
-    expect tab.is_visible("Put them back")
+    expect tab.is_visible("Put them back") and tab.is_focused("Put them back")
   }
 
   for texture in others {
     taste(tab, texture)
-    expect not tab.is_visible("Put them back")
+    expect not tab.is_visible("Put them back") and tab.is_focused("Back to the pot")
   }
 }
 

@@ -1,5 +1,5 @@
 import random
-import test_tabs { BrowserTab, css, wait }
+import test_tabs { BoundingBox, BrowserTab, css, wait }
 import ../helpers {
   Pointer, on_the_summit, open_camp, open_phone, press_at, scroll_to, scrolled, settings,
   start_batch, text_of,
@@ -229,4 +229,31 @@ test "holding Enter on Serve serves one bowl and leaves its tasting open, until 
   expect text_of(tab, "dialog h2") == "Crunchy" and bowls(tab) == 1
   tab.press("escape")
   expect tab.count(css("dialog")) == 0 and text_of(tab, "#noodles") == "None in the pot"
+}
+
+fn is_near(box: BoundingBox, x: F64, y: F64) -> Bool {
+  box.overlaps(BoundingBox { x: x - 24.0, y: y - 24.0, width: 48.0, height: 48.0 })
+}
+
+// A browser gives a button a tap that just misses it, so those aren't tried.
+test "no press but on its buttons, and no key but Escape, loses a bowl that can go back" {
+  set_time_limit(240s)
+
+  pointer = each(Pointer.all)
+  tab = open_phone(390, 844)
+  start_batch(tab, "Summit")
+  serve_at(tab, 134.0)
+  (card, buttons) = (tab.bounding_box(css("dialog")), tab.bounding_boxes(css("dialog button")))
+  var dice = random.new(1)
+  for _ in 0..30 {
+    (x, y) = (F64(1 + dice.below(388)), F64(1 + dice.below(842)))
+    if buttons.any(button => is_near(button, x, y)) { continue }
+    press_at(tab, pointer, x, y)
+    expect tab.is_visible("Put them back")
+    if not is_near(card, x, y) { expect tab.is_focused("Put them back") }
+    tab.focus("Put them back")
+  }
+
+  for key in ["up", "down", "left", "right", "backspace", "delete", "a", "enter"] { tab.press(key) }
+  expect text_of(tab, "#noodles") == "Crunchy, 0% at 0:00" and settings(tab) == on_the_summit
 }
