@@ -30,7 +30,7 @@ Times are on the cook's watch, and nothing sticks or scorches while it's paused.
 
 ### Putting noodles back
 
-- **The offer.** The tasting of a "Crunchy" or "Chalky" bowl, and of no other, has "Put them back". The offer ends when the tasting closes in any other way, or on a reload. A bowl goes back once at most, and only into an empty pot, but a batch can go back as often as it's served underdone.
+- **The offer.** The tasting of a "Crunchy" or "Chalky" bowl, and of no other, has "Put them back". It opens with the focus on that button, and ignores a press outside it. "Back to the pot", "Next", "Try again", Escape, the browser's Back and leaving the page all give the bowl up, without asking. A bowl goes back once at most, and only into an empty pot, but a batch can go back as often as it's served underdone.
 - **What comes back.** That bowl's 14 noodles return, each lying at rest where it lay, and each segment exactly as done as it was. The batch's time goes on from the bowl's. None is stuck, and each has its full time again before it sticks. The focus moves to Stir.
 - **What's left alone.** The water, the burner, the lid, the pace and the notebook don't change. The next serving is another bowl.
 - **What isn't a clean start.** Each segment keeps its scorch, since a scorch never goes down. The batch still counts for the lowest place that it has been since it went in dry, in the pot or in the bowl. Otherwise noodles that were cooked by the sea could be served and put back on the summit, and earn its stamp.

@@ -26,6 +26,9 @@ claim never uses Pot.new except [tools.StartAgain, bowl.Onward, cook.warmed_pot]
 claim never uses Pot.put_back except [bowl.PutBack]
 claim never uses Notebook.record except [controls.Serve]
 
+// Only a tasting gives up a bowl that could go back.
+claim never uses Pot.empty_bowl except [bowl.Tasting]
+
 // The notebook only records a bowl that has just come out of the pot.
 claim before Notebook.record(_, recorded) { cook.take_bowl returned some(recorded) }
 

@@ -146,12 +146,13 @@ test "a double click on Serve serves one bowl, and leaves its verdict showing" {
   tab = open_camp()
   tab.double_click("Serve")
   expect tab.count(role(:dialog)) == 1 and tab.count(css(".bowls li")) == 1
+  expect tab.is_focused("Put them back")
 }
 
 test "the keyboard's focus moves on from a button that has just been disabled" {
   tab = open_camp()
   tab.press_in("Serve", "enter")
-  tab.press("enter")
+  tab.press_in("Back to the pot", "enter")
   expect tab.is_focused("Add noodles")
   wait(600ms)
   tab.press("enter")

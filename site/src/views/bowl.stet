@@ -14,32 +14,56 @@ pub fn summary(journey: Journey) -> Text {
   if lowest == highest { "{time} at {lowest} m" } else { "{time} between {lowest} and {highest} m" }
 }
 
+// One that offers to put its bowl back ignores a press outside it.
 pub view Tasting(bowl: Bowl) {
+  if bowl.texture.verdict().is_underdone() {
+    <dialog.AlertDialog
+      class="tasting"
+      aria-label="Tasting"
+      on.mousedown={keep_focus(event)}
+      on.pointerup={presses.note_pointer(event)}
+      on.keydown={presses.note_key(event)}
+      on.keyup={presses.note_key(event)}
+      on.close={go_back()}
+    >
+      <Card bowl={bowl}/>
+    </dialog.AlertDialog>
+  } else {
+    <dialog.Dialog
+      class="tasting"
+      aria-label="Tasting"
+      on.pointerup={presses.note_pointer(event)}
+      on.keydown={presses.note_key(event)}
+      on.keyup={presses.note_key(event)}
+      on.close={go_back()}
+    >
+      <Card bowl={bowl}/>
+    </dialog.Dialog>
+  }
+}
+
+view Card(bowl: Bowl) {
   live verdict = bowl.texture.verdict()
 
-  <dialog.Dialog
-    class="tasting"
-    aria-label="Tasting"
-    on.pointerup={presses.note_pointer(event)}
-    on.keydown={presses.note_key(event)}
-    on.keyup={presses.note_key(event)}
-    on.close={go_back()}
-  >
-    <BowlPicture texture={bowl.texture}/>
-    <h2>{@verdict.title}</h2>
-    <p>{@verdict.remark}</p>
-    <p class="muted">"{bowl.texture.mean}% done, after {summary(bowl.journey)}"</p>
-    if @verdict == :al_dente { <p class="stamp">"Stamped: {bowl.camp().title}"</p> }
-    if @verdict == :al_dente and bowl.camp() != camp_reached(bowl.journey.highest) {
-      <p>"A bowl counts for the lowest place that it has been."</p>
-    }
-    if meals.next_camp is none { <p>"You've cooked them just right at every camp."</p> }
-    <footer>
-      if @verdict.is_underdone() { <PutBack/> }
-      <button autofocus on.click={go_back()}>"Back to the pot"</button>
-      if meals.next_camp is some(camp) { <Onward camp={camp} is_again={camp == bowl.camp()}/> }
-    </footer>
-  </dialog.Dialog>
+  <BowlPicture texture={bowl.texture}/>
+  <h2>{@verdict.title}</h2>
+  <p>{@verdict.remark}</p>
+  <p class="muted">"{bowl.texture.mean}% done, after {summary(bowl.journey)}"</p>
+  if @verdict == :al_dente { <p class="stamp">"Stamped: {bowl.camp().title}"</p> }
+  if @verdict == :al_dente and bowl.camp() != camp_reached(bowl.journey.highest) {
+    <p>"A bowl counts for the lowest place that it has been."</p>
+  }
+  if meals.next_camp is none { <p>"You've cooked them just right at every camp."</p> }
+  <footer>
+    if @verdict.is_underdone() { <PutBack/> }
+    <button autofocus={not @verdict.is_underdone()} on.click={go_back()}>"Back to the pot"</button>
+    if meals.next_camp is some(camp) { <Onward camp={camp} is_again={camp == bowl.camp()}/> }
+  </footer>
+}
+
+// A press outside would take the focus from "Put them back", as would a double click on Serve.
+fn keep_focus(event: PointerEvent) {
+  if event.target_is_self or event.click_count > 1 { event.prevent_default() }
 }
 
 // The focus would go back to Serve, but that's disabled while the pot is empty.
@@ -56,7 +80,7 @@ view PutBack() {
   // The notebook lives in the browser's storage, so this can't change it.
   claim never uses Storage
 
-  <button on.click={put_back()}>"Put them back"</button>
+  <button autofocus on.click={put_back()}>"Put them back"</button>
 }
 
 // Nothing behind the tasting can take the focus until it has gone.
