@@ -2,12 +2,13 @@ import test_tabs { BrowserTab, css, open_blank_tab, wait }
 
 with test_tabs
 
-fn open_with_text(pixels: Int, width: Int, height: Int) -> BrowserTab {
+fn open_with_text(pixels: Int, width: Int, height: Int, notebook: Str? = none) -> BrowserTab {
   tab = open_blank_tab()
   tab.add_touch_screen()
   tab.resize(width, height)
-  tab.set_frame_rate(2)
+  tab.set_frame_rate(4)
   tab.store(:local, "text_size", "{pixels}")
+  tab.store(:local, "notebook", notebook)
   tab.visit("/")
   wait(500ms)
   expect tab.bounding_box("Altitude").height == 1.5 * F64(pixels)
@@ -35,4 +36,58 @@ test "with text at 20 pixels, a phone has room for the noodles' control and a ta
     expect tab.count(css("dialog")) == 0
     wait(600ms)
   }
+}
+
+// Every stamp widens a camp's button, and the bowl's journey takes as many words as any can.
+const full_notebook = `
+  {"stamps": [0, 1400, 3440, 5364, 8849], "bowls": [{"texture": {"mean": 100, "firmest": 90},
+  "journey": {"lowest": 5364, "highest": 8849, "ticks": 20000}}]}
+  `
+
+// These include those on each side of a change of layout.
+const windows = [
+  (320, 568), (340, 600), (360, 740), (376, 700), (390, 844), (412, 900), (480, 320), (568, 320),
+  (599, 400), (600, 320), (667, 375), (760, 800), (761, 1024), (1280, 800),
+]
+
+fn expect_page_to_fit(tab: BrowserTab) {
+  for (width, height) in windows {
+    tab.resize(width, height)
+    expect_to_fit(tab, "button, input, label, h1, h2, h2 span, p, dd, li, .heat-scale", width)
+    expect not tab.overflows_horizontally(css("html, .masthead, .control, .control :is(h2, button)"))
+
+    camps = tab.bounding_boxes(css(".trail button"))
+    for camp in camps { expect camps.count(other => other.overlaps(camp)) == 1 }
+  }
+}
+
+test "with text from 16 to 20 pixels, every control and figure fits across any window" {
+  set_time_limit(480s)
+
+  tab = open_with_text(each(16, 18, 20), 320, 568, notebook: full_notebook)
+  expect tab.count(css(".earned")) == 5 and tab.count(css(".bowls li")) == 1
+  for label in ["Heat camera", "3 stones", "Fast"] { tab.click(label) }
+  wait(12s)
+  tab.click("Base Camp")
+  wait(4s)
+  tab.click("Pause")
+  expect tab.has_text(css("#noodles"), "Scorched") and tab.count(css("#counts-for strong")) == 1
+  expect_page_to_fit(tab)
+
+  for label in ["Start again with cold water", "Serve"] { tab.click(label) }
+  for (width, height) in windows {
+    tab.resize(width, height)
+    expect_to_fit(tab, "dialog, dialog *", width)
+    expect not tab.overflows_horizontally(css("dialog, dialog button"))
+  }
+}
+
+test "with text at 20 pixels, Serve stays still as the noodles' figures grow" {
+  set_time_limit(240s)
+
+  tab = open_with_text(20, each(320, 376, 390), 740)
+  tab.click("Fast")
+  at_first = tab.bounding_box("Serve")
+  wait(12s)
+  expect tab.has_text(css("#noodles"), "Scorched") and tab.bounding_box("Serve") == at_first
 }
