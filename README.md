@@ -39,6 +39,7 @@ Times are on the cook's watch, and nothing sticks or scorches while it's paused.
 
 - **A finger on a slider** does nothing until it lifts or moves. If it lifts where it landed, that's a tap, and sets the slider. Otherwise its first few pixels decide: more across than up or down drags the slider, and the page stays still. Any other way leaves the slider alone until the finger lifts, and can scroll the page. A finger that lands while the page is scrolling or coasting leaves it alone too.
 - **A double press.** After a press closes a tasting, another that begins within half a second and 16 screen pixels of its release does nothing, however long it's held. The focus stays where the first left it. For a key, that means the same key again, on the control that was given the focus. A later press, one further off, or one on the next tasting works as usual.
+- **Larger text.** With the browser's text at up to 20 pixels, in a window from 320 pixels wide, every control and its figures fit across, and the page doesn't scroll sideways. Where there's no room for them side by side, they stack. A tasting may then scroll down to its buttons.
 
 ### Time and saving
 

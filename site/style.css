@@ -43,8 +43,8 @@ h2 { font-family: var(--font-heading) }
 .narrator strong { color: #ffd9a8; font-weight: 600 }
 .narrator.ready { background: #1f7a3d; font-weight: 650 }
 
-.controls { display: flex; flex-direction: column; padding: 0.25rem 1.4rem; border-left: 1px solid var(--border) }
-.control { display: grid; gap: 0.55rem; padding-block: 0.53rem }
+.controls { display: flex; flex-direction: column; padding: 0.25rem 1.4rem; border-left: 1px solid var(--border); container: controls / inline-size }
+.control { display: grid; grid-template-columns: minmax(0, 1fr); gap: 0.55rem; padding-block: 0.53rem }
 .control + .control { border-top: 1px solid var(--border) }
 .control h2 { display: flex; justify-content: space-between; align-items: baseline; margin: 0; font-size: 1.3rem }
 .control h2 label { font: inherit }
@@ -60,13 +60,14 @@ h2 { font-family: var(--font-heading) }
 #sticking, #counts-for strong { color: var(--primary-text); font-weight: 600; font-variant-numeric: tabular-nums }
 .switches { display: grid; grid-template-columns: 1fr 1fr; gap: 0.5rem; padding-block: 0.2rem }
 .buttons { display: grid; grid-template-columns: 1fr 1fr; gap: 0.5rem }
+.buttons button { padding-inline: 0.25rem }
 
 .gauge { position: relative; height: 1.35rem; border-radius: 6px; background: var(--muted); font-size: 0.7rem; line-height: 1.35rem }
 .gauge span { position: absolute; inset-block: 0; border-radius: 6px; white-space: nowrap }
 .steam .level { background: light-dark(#9cc6e4, #3f6f95) }
 .steam .mark { padding-left: 0.35rem; border-left: 2px solid var(--foreground); border-radius: 0; transition: left 0.2s }
 .doneness .level { background: light-dark(#f0c250, #8a6516) }
-.doneness .band { border-radius: 0; background: rgb(70 160 90 / 0.3); box-shadow: inset 0 0 0 1.5px #3d9152; text-align: center; font-size: 0.66rem }
+.doneness .band { border-radius: 0; background: rgb(70 160 90 / 0.3); box-shadow: inset 0 0 0 1.5px #3d9152; text-align: center; font-size: min(0.66rem, 4cqw) }
 
 .trail { position: relative; height: 8.5rem; margin: 0.2rem 0.5rem 0 }
 .trail svg { display: block; width: 100%; height: 100% }
@@ -104,7 +105,7 @@ h2 { font-family: var(--font-heading) }
 
 .bowl polyline { fill: none; stroke-linecap: round; stroke-linejoin: round }
 .bowl .smoke { fill: none; stroke: #8a8580; stroke-width: 2.5; stroke-linecap: round }
-.bowls { display: grid; grid-template-columns: repeat(auto-fill, minmax(15rem, 1fr)); gap: 0.6rem 1rem }
+.bowls { display: grid; grid-template-columns: repeat(auto-fill, minmax(min(15rem, 100%), 1fr)); gap: 0.6rem 1rem }
 .bowls li { display: grid; grid-template-columns: 4rem 1fr; align-items: center; gap: 0.7rem }
 .bowls small { display: block; color: var(--muted-foreground) }
 
@@ -137,6 +138,18 @@ h2 { font-family: var(--font-heading) }
 @media (max-width: 400px) and (max-height: 640px) {
   .tasting .bowl { width: 8rem }
   .tasting footer button { flex-grow: 1 }
+}
+
+/* Larger text leaves a narrow window too little room for things to stand side by side. */
+@container controls (width < 16rem) {
+  .buttons, .switches, .control .inline { grid-template-columns: minmax(0, 1fr) }
+  .control .inline input { grid-area: auto }
+  .control h2 { flex-wrap: wrap }
+  #noodles, #lid { flex-basis: 100% }
+  .control > button { white-space: normal }
+  .trail .camp-kathmandu { translate: -50% -2.6rem }
+  .trail .camp-namche { translate: -35% 0.7rem }
+  .trail .camp-base_camp { translate: -30% 0.25rem }
 }
 
 /* In a narrow window the controls go below the picture. */
@@ -175,6 +188,9 @@ h2 { font-family: var(--font-heading) }
   .readings { grid-row: 1 }
   .goal { grid-column: 1 / -1 }
 }
+
+/* Only larger text makes the picture this narrow. */
+@container (width < 15.5rem) { .readings { flex-direction: column; gap: 0.1rem } }
 
 @container (max-width: 480px) { .footlights { --lines: 3 } }
 @container (max-width: 340px) { .footlights { --lines: 4 } }

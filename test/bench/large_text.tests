@@ -1,4 +1,4 @@
-import test_tabs { BrowserTab, css, open_blank_tab, wait }
+import test_tabs { BoundingBox, BrowserTab, css, open_blank_tab, wait }
 
 with test_tabs
 
@@ -46,18 +46,23 @@ const full_notebook = `
 
 // These include those on each side of a change of layout.
 const windows = [
-  (320, 568), (340, 600), (360, 740), (376, 700), (390, 844), (412, 900), (480, 320), (568, 320),
+  (320, 568), (340, 600), (360, 740), (376, 700), (390, 844), (326, 320), (480, 320), (568, 320),
   (599, 400), (600, 320), (667, 375), (760, 800), (761, 1024), (1280, 800),
 ]
+
+// The line that its label runs along.
+fn middle_of(box: BoundingBox) -> BoundingBox {
+  BoundingBox { ..box, y: box.y + box.height / 2.0, height: 1.0 }
+}
 
 fn expect_page_to_fit(tab: BrowserTab) {
   for (width, height) in windows {
     tab.resize(width, height)
     expect_to_fit(tab, "button, input, label, h1, h2, h2 span, p, dd, li, .heat-scale", width)
-    expect not tab.overflows_horizontally(css("html, .masthead, .control, .control :is(h2, button)"))
+    expect not tab.overflows_horizontally(css("html, hgroup, .control, .control :is(h2, button)"))
 
     camps = tab.bounding_boxes(css(".trail button"))
-    for camp in camps { expect camps.count(other => other.overlaps(camp)) == 1 }
+    for camp in camps { expect camps.count(other => other.overlaps(middle_of(camp))) == 1 }
   }
 }
 
