@@ -30,7 +30,7 @@ Times are on the cook's watch, and nothing sticks or scorches while it's paused.
 
 ### Putting noodles back
 
-- **The offer.** The tasting of a "Crunchy" or "Chalky" bowl, and of no other, has "Put them back". It opens with the focus on that button, and ignores a press outside it. "Back to the pot", "Next", "Try again", Escape, the browser's Back and leaving the page all give the bowl up, without asking. A bowl goes back once at most, and only into an empty pot, but a batch can go back as often as it's served underdone.
+- **The offer.** The tasting of a "Crunchy" or "Chalky" bowl, and of no other, has "Put them back". It opens with the focus on that button, and ignores a press outside it. "Back to the pot", "Next", "Try again" and Escape give the bowl up without asking. Apart from those, only the browser's Back or leaving the page can end the offer. A bowl goes back once at most, and only into an empty pot, but a batch can go back as often as it's served underdone.
 - **What comes back.** That bowl's 14 noodles return, each lying at rest where it lay, and each segment exactly as done as it was. The batch's time goes on from the bowl's. None is stuck, and each has its full time again before it sticks. The focus moves to Stir.
 - **What's left alone.** The water, the burner, the lid, the pace and the notebook don't change. The next serving is another bowl.
 - **What isn't a clean start.** Each segment keeps its scorch, since a scorch never goes down. The batch still counts for the lowest place that it has been since it went in dry, in the pot or in the bowl. Otherwise noodles that were cooked by the sea could be served and put back on the summit, and earn its stamp.
@@ -73,6 +73,7 @@ Whatever function changes it, method or not, a pot has 14 noodles or none, and n
 - The boiling point falls with every meter of the climb.
 - Noodles soften faster for each tenth of a degree from 45 to 100 °C, and not at all below that.
 - The narrator is told that the lid is dancing whenever it's up. Choosing the words for that is only tested.
+- A finger's move only starts a drag on a slider if it has gone further across than up or down, and never once the page is scrolling. Hearing from the browser that it's scrolling, and keeping the slider still, are only tested.
 - A new notebook is empty. It never loses a stamp, or gains one without an al dente bowl. It keeps the latest twelve bowls, in order.
 - Recording an al dente bowl stamps the camp that it counts for, and no other. That's never a camp above the lowest place that it has been.
 - An al dente bowl has no stuck noodle, no fully scorched segment, and no segment under 70% or over 160% done, in whole percents rounded down.
@@ -81,7 +82,8 @@ Whatever function changes it, method or not, a pot has 14 noodles or none, and n
 
 - Only the Serve button takes noodles out of the pot. Once the page is open, only Start again and a tasting's Next or Try again make a new pot. Both rules are in [app.stet](site/src/app.stet), and cover any control that's added later.
 - Only the "Put them back" button returns noodles to the pot, and it can't reach the storage that holds the notebook. That the button does return them, and leaves the water, the burner and the lid alone, is only tested.
-- Clearing a tasting away leaves nothing to put back. That the offer lasts until then, and that "Back to the pot", Escape and a reload end it, are only tested.
+- Only a tasting empties the bowl, and clearing one away leaves nothing to put back. That a press outside doesn't end the offer, and that "Back to the pot", Escape and a reload do, are only tested.
+- Every way of closing a tasting first tells the page to ignore a repeat of that press. That the repeat then does nothing is only tested.
 - The notebook only records a bowl that has just been taken from the pot, with those noodles' own doneness and lowest altitude. No control can write its stamps directly or make an empty notebook. That every served bowl is recorded, and is still there after a reload, is only tested.
 - A served bowl counts for the camp that the pot gave for its noodles. Naming that camp, in the controls and in the tasting, is only tested, and so is the offer to start again.
 - Every picture is given the pot's own lid, bubbles and noodles, and no others. It places each end of the lid at that edge's height, whatever the steam is doing. It paints a bubble at its own radius, and traces all 24 segments of a noodle.
@@ -104,7 +106,11 @@ Whatever function changes it, method or not, a pot has 14 noodles or none, and n
 - that at every camp, with Flame at 70 and Position at 40, a stirred batch comes out al dente and a neglected one never does;
 - which tastings offer "Put them back", and that it leaves the pace alone, brings the noodles back at rest and moves the focus to Stir;
 - that a press within 16 screen pixels of a ring takes the spoon, and one just beyond that doesn't;
-- that every tasting's buttons show without scrolling on a touch screen of 320 by 568;
+- that a touch which scrolls the page leaves every slider alone, and that a tap or a sideways drag sets it. The touches are emulated, and no real phone has been tried. A finger that stops a coasting page was only tried by hand;
+- that the second half of a double press does nothing, whatever the tasting covered, and that a later or further one works;
+- which button of a tasting opens with the focus, and that a held Enter serves one bowl;
+- that every tasting's buttons show without scrolling on a touch screen of 320 by 568, with text at 16 pixels;
+- that the controls fit across with text at 16, 18 and 20 pixels. The tests set the page's root size, and the browser's own setting was tried by hand;
 - showing the count of stuck noodles and the worst scorch, the narrator's warnings, the rings, the browning, and the pictures of clumped and scorched bowls;
 - that the boiling point is within 0.2 °C of the textbook's, at every meter;
 - working out the temperature at a point, and finding a segment's middle, which the claims share with the code;
@@ -135,9 +141,10 @@ The sound is only tested not to break the page, and nobody has listened to it. M
 |-|-|
 | pot/ | The simulation and its rules, with no vars or views |
 | scene/ | The drawing on the canvas, and effects that are only for show |
+| gestures/ | The rules on what a finger or a second press means |
 | views/ | The markup |
-| cook, hands, meals, noises, options | The page's state |
+| cook, hands, meals, noises, options, presses | The page's state |
 
-A page test can't read the page's vars, or draw one thing or one tasting by itself, so [test/bench.sh](test/bench.sh) copies the page, adds the views in test/bench, and runs their tests there. [test/boil.sh](test/boil.sh) runs the longest of those. None of that ships.
+A page test can't read the page's vars, enlarge its text, or draw one thing or one tasting by itself, so [test/bench.sh](test/bench.sh) copies the page, adds the views in test/bench, and runs their tests there. [test/boil.sh](test/boil.sh) runs the longest of those, and [test/large_text.sh](test/large_text.sh) those with larger text. None of that ships.
 
-The page uses Stet's look, icons and dialog. It leaves out extra/data_table, since the bowls are a short list of pictures with nothing to sort, and toasts, since a verdict needs a picture and buttons. With no icon-only buttons or shortcuts, it has no use for tooltips or widgets/shortcuts.
+The page uses Stet's look, icons and dialog. It leaves out extra/data_table, since the bowls are a short list of pictures with nothing to sort, and toasts, since a verdict needs a picture and buttons. It leaves out widgets/range_slider too, which has two thumbs and the browser's own way with a finger. With no icon-only buttons or shortcuts, it has no use for tooltips or widgets/shortcuts.
