@@ -62,7 +62,9 @@ fn expect_page_to_fit(tab: BrowserTab) {
     expect not tab.overflows_horizontally(css("html, hgroup, .control, .control :is(h2, button)"))
 
     camps = tab.bounding_boxes(css(".trail button"))
-    for camp in camps { expect camps.count(other => other.overlaps(middle_of(camp))) == 1 }
+    for camp in camps {
+      expect camps.count(other => other.overlaps(middle_of(camp))) == 1
+    }
   }
 }
 
