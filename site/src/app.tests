@@ -1,5 +1,5 @@
 import test_tabs { BoundingBox, BrowserTab, TestColor, css, open_blank_tab, wait }
-import ./helpers { color_at, number_in, open_camp, percent_done, point_at, text_of }
+import ./helpers { color_at, is_paused, number_in, open_camp, percent_done, point_at, text_of }
 
 with test_tabs
 
@@ -104,7 +104,7 @@ test "someone who has asked for less motion starts paused" {
   tab.set_reduced_motion(true)
   tab.visit("/")
   wait(100ms)
-  expect tab.attribute("Pause", "aria-pressed") == "true"
+  expect is_paused(tab)
 }
 
 test "the heat camera shows cold water in its scale's coldest color, and hot water in another" {

@@ -1,25 +1,24 @@
-// What the page tests share.
-import test_tabs { BrowserTab, TestColor, css, open_blank_tab, wait }
+// What the page tests share, here and in test/bench.
+import test_tabs { BrowserTab, TestColor, becomes_true, css, open_blank_tab, wait }
 
-pub const canvas = css("canvas")
+// The bench has other canvases.
+pub const canvas = css("canvas[role=img]")
 
-// Opens the page at a few frames a second, which is quicker to test and cooks just the same.
-pub fn open_camp() -> BrowserTab {
+// Opens the page and waits for two frames, which at the usual rate leaves the watch at 0:08. A few
+// frames a second are quicker to test than sixty, and cook just the same.
+pub fn open_camp(
+  window: (Int, Int)? = none,
+  has_touch: Bool = false,
+  notebook: Str? = none,
+  frame_rate: Int = 5,
+) -> BrowserTab {
   tab = open_blank_tab()
-  tab.set_frame_rate(5)
+  if has_touch { tab.add_touch_screen() }
+  if window is some((width, height)) { tab.resize(width, height) }
+  tab.set_frame_rate(frame_rate)
+  tab.store(:local, "notebook", notebook)
   tab.visit("/")
-  wait(400ms)
-  tab
-}
-
-// The same on a touch screen.
-pub fn open_phone(width: Int, height: Int) -> BrowserTab {
-  tab = open_blank_tab()
-  tab.add_touch_screen()
-  tab.resize(width, height)
-  tab.set_frame_rate(5)
-  tab.visit("/")
-  wait(400ms)
+  wait(2s / frame_rate)
   tab
 }
 
@@ -71,6 +70,26 @@ pub fn number_in(tab: BrowserTab, selector: Str) -> F64 {
   text = text_of(tab, selector).replace("%", " ")
   text.cut(' ').0.to_float() else panic("{selector} reads {text}")
 }
+
+pub fn is_paused(tab: BrowserTab) -> Bool { pace(tab) == "Pause" }
+
+// The label of the Time button that's pressed.
+pub fn pace(tab: BrowserTab) -> Text { text_of(tab, "[aria-label=Time] [aria-pressed=true]") }
+
+// How many bowls the notebook shows.
+pub fn bowls(tab: BrowserTab) -> Int { tab.count(css(".bowls li")) }
+
+// Presses Stir at this interval until the noodles are ready.
+pub fn stir_until(tab: BrowserTab, interval: Duration, is_ready: fn() -> Bool) {
+  for _ in 0..30 {
+    tab.click("Stir")
+    if becomes_true(interval, is_ready) { return }
+  }
+
+  panic("after 30 stirs, the noodles read {text_of(tab, "#noodles")}")
+}
+
+pub fn is_al_dente(tab: BrowserTab) -> Bool { text_of(tab, "#noodles").starts_with("Al dente") }
 
 pub fn percent_done(tab: BrowserTab) -> Int {
   figure = text_of(tab, "#noodles")

@@ -1,16 +1,10 @@
-import test_tabs { BrowserTab, becomes_true, css, open_blank_tab, role, wait }
-import ./helpers { canvas, marks_along, open_camp, percent_done, pixel, text_of }
+import test_tabs { BrowserTab, becomes_true, css, role, wait }
+import ./helpers {
+  bowls, canvas, is_al_dente, is_paused, marks_along, open_camp, pace, percent_done, pixel,
+  stir_until, text_of,
+}
 
 with test_tabs
-
-fn stir_until_al_dente(tab: BrowserTab) {
-  for _ in 0..30 {
-    tab.click("Stir")
-    if becomes_true(2s, () => text_of(tab, "#noodles").starts_with("Al dente")) { break }
-  }
-
-  expect text_of(tab, "#noodles").starts_with("Al dente")
-}
 
 test "al dente noodles earn a stamp that outlasts a reload, and lead on to the next camp" {
   set_time_limit(240s)
@@ -19,7 +13,7 @@ test "al dente noodles earn a stamp that outlasts a reload, and lead on to the n
   expect tab.is_visible("Nothing has been served yet.")
   tab.type("Flame", "100")
   tab.click("1 stone")
-  stir_until_al_dente(tab)
+  stir_until(tab, 2s, () => is_al_dente(tab))
   expect text_of(tab, ".narrator") == "The noodles are al dente. Serve them!"
   tab.click("Serve")
   expect text_of(tab, "dialog h2, dialog .stamp") == "Al dente | Stamped: Seashore"
@@ -33,7 +27,7 @@ test "al dente noodles earn a stamp that outlasts a reload, and lead on to the n
 
   tab.reload()
   expect text_of(tab, ".stamps .earned strong") == "Seashore"
-  expect tab.count(css(".bowls li")) == 1 and not tab.is_visible("Nothing has been served yet.")
+  expect bowls(tab) == 1 and not tab.is_visible("Nothing has been served yet.")
 }
 
 test "a bowl that's served too soon earns nothing, and the pot takes one bundle at a time" {
@@ -51,20 +45,12 @@ test "a bowl that's served too soon earns nothing, and the pot takes one bundle 
   wait(3s)
   tab.click("Serve")
   expect text_of(tab, ".bowls li:first-child small") == "1:00 between 0 and 1,400 m"
-  expect tab.count(css(".bowls li")) == 2
-}
-
-fn open_with_notebook(saved: Str) -> BrowserTab {
-  tab = open_blank_tab()
-  tab.set_frame_rate(2)
-  tab.store(:local, "notebook", saved)
-  tab.visit("/")
-  tab
+  expect bowls(tab) == 2
 }
 
 test "a saved notebook reads back, and a full one has no next camp" {
-  tab = open_with_notebook(
-    `{"bowls": [{"texture": {"mean": 130, "firmest": 110}, "journey": {"lowest": 5364, "highest": 5364, "ticks": 3723}}], "stamps": [0, 1400, 3440, 5364, 8849]}`
+  tab = open_camp(
+    notebook: `{"bowls": [{"texture": {"mean": 130, "firmest": 110}, "journey": {"lowest": 5364, "highest": 5364, "ticks": 3723}}], "stamps": [0, 1400, 3440, 5364, 8849]}`
   )
   expect text_of(tab, ".bowls li") == "Soft, 130% 20:41 at 5,364 m"
   expect text_of(tab, ".stamps li:last-child") == "Summit boils at 70 °C ✓ Al dente"
@@ -75,8 +61,8 @@ test "a saved notebook reads back, and a full one has no next camp" {
 
 test "a bowl that an older page saved keeps its verdict and its stamp" {
   texture = each(`{"mean": 118, "firmest": 87}`, `{"mean": 118, "firmest": 87, "softest": 150}`)
-  tab = open_with_notebook(
-    `{"bowls": [{"texture": `
+  tab = open_camp(
+    notebook: `{"bowls": [{"texture": `
       + texture
       + `, "journey": {"lowest": 0, "highest": 0, "ticks": 7590}}], "stamps": [0]}`
   )
@@ -103,8 +89,8 @@ test "noodles with mush in them aren't called ready or stamped, and are still pa
     tab.click("Cold splash")
   }
 
-  stir_until_al_dente(tab)
-  expect becomes_true(10s, () => not text_of(tab, "#noodles").starts_with("Al dente"))
+  stir_until(tab, 2s, () => is_al_dente(tab))
+  expect becomes_true(10s, () => not is_al_dente(tab))
   expect text_of(tab, "#noodles").starts_with("Patchy")
   expect text_of(tab, ".narrator").starts_with("The lid is dancing")
   expect tab.count(css(".ready")) == 0
@@ -138,14 +124,14 @@ test "clumped or scorched noodles aren't called ready or stamped, and read the s
 }
 
 test "a notebook that can't be read starts again" {
-  tab = open_with_notebook(`{"stamps": [-5]}`)
+  tab = open_camp(notebook: `{"stamps": [-5]}`)
   expect tab.is_visible("Nothing has been served yet.")
 }
 
 test "a double click on Serve serves one bowl, and leaves its verdict showing" {
   tab = open_camp()
   tab.double_click("Serve")
-  expect tab.count(role(:dialog)) == 1 and tab.count(css(".bowls li")) == 1
+  expect tab.count(role(:dialog)) == 1 and bowls(tab) == 1
   expect tab.is_focused("Put them back")
 }
 
@@ -162,8 +148,7 @@ test "the keyboard's focus moves on from a button that has just been disabled" {
 test "a bundle that goes in on the mountain is timed from there, and the next camp is uphill" {
   set_time_limit(120s)
 
-  tab = open_with_notebook(`{"stamps": [3440]}`)
-  tab.set_frame_rate(5)
+  tab = open_camp(notebook: `{"stamps": [3440]}`)
   tab.click("Namche")
   wait(5s)
   tab.click("Serve")
@@ -279,7 +264,7 @@ test "crunchy noodles go back in a paused pot as often as they're served, and ea
   wait(1s)
   expect tab.count(role(:dialog)) == 0 and text_of(tab, "#noodles") == "Crunchy, 0% at 0:08"
   expect text_of(tab, ".readings, .narrator, .control h2") == figures
-  expect tab.attribute("Pause", "aria-pressed") == "true" and tab.is_focused("Stir")
+  expect is_paused(tab) and tab.is_focused("Stir")
   expect tab.is_disabled("Add noodles") and tab.is_enabled("Serve")
   expect text_of(tab, ".bowls strong") == "Crunchy, 0%"
     and tab.stored(:local, "notebook") == written
@@ -289,30 +274,21 @@ test "crunchy noodles go back in a paused pot as often as they're served, and ea
   expect text_of(tab, "#noodles") == "Crunchy, 0% at 0:08"
 }
 
-// On Fast, each second is a minute.
-fn stir_every_minute_until(tab: BrowserTab, percent: Int) {
-  for _ in 0..30 {
-    tab.click("Stir")
-    if becomes_true(1s, () => percent_done(tab) >= percent) { return }
-  }
-
-  panic("the noodles never got to {percent}%")
-}
-
 test "a chalky batch that's put back goes on to earn its stamp, timed from when it went in dry" {
   set_time_limit(240s)
 
   tab = open_camp()
   for button in ["Namche", "Fast", "Start again with cold water"] { tab.click(button) }
 
-  // A frame is 12 seconds on the watch, so the first that reads 60% or more may be a little over.
-  stir_every_minute_until(tab, 60)
+  // On Fast, each second is a minute. A frame is 12 seconds on the watch, so the first that reads
+  // 60% or more may be a little over.
+  stir_until(tab, 1s, () => percent_done(tab) >= 60)
   chalky = text_of(tab, "#noodles")
   expect chalky == "Chalky, 61% at 17:00"
   serve_and_put_back(tab)
   expect text_of(tab, "#noodles") == chalky
 
-  stir_every_minute_until(tab, 95)
+  stir_until(tab, 1s, () => percent_done(tab) >= 95)
   tab.click("Serve")
   expect text_of(tab, "dialog h2, dialog .stamp") == "Al dente | Stamped: Namche"
   expect text_of(tab, "dialog button") == "Back to the pot | Next: Base Camp"
@@ -343,7 +319,7 @@ test "five minutes at the tasting add nothing to the batch, and it comes back fr
   wait(15s)
   tab.click("Put them back")
   expect text_of(tab, "#noodles") == reading and text_of(tab, "#flame") == "Off"
-  expect tab.attribute("Play", "aria-pressed") == "true"
+  expect pace(tab) == "Play"
   expect not text_of(tab, "#sticking").contains("stuck") and tab.count(css(".narrator strong")) == 0
   wait(200ms)
   expect marks_along(tab, rows).is_empty()
@@ -367,7 +343,7 @@ test "the offer ends with its tasting, and only the latest bowl goes back" {
   tab.click("Serve")
   tab.reload()
   expect tab.count(role(:dialog)) == 0 and not tab.is_visible("Put them back")
-  expect text_of(tab, "#noodles") == "Crunchy, 0% at 0:00" and tab.count(css(".bowls li")) == 3
+  expect text_of(tab, "#noodles") == "Crunchy, 0% at 0:00" and bowls(tab) == 3
 }
 
 test "noodles from the sea that are put back on the summit still count for the seashore" {
@@ -388,8 +364,8 @@ test "a double click on Put them back leaves the pot paused and the burner where
   tab.click("Pause")
   tab.click("Serve")
   tab.double_click("Put them back")
-  expect tab.attribute("Pause", "aria-pressed") == "true" and tab.value("Position") == "40"
-  expect text_of(tab, "#noodles") == "Crunchy, 0% at 0:08" and tab.count(css(".bowls li")) == 1
+  expect is_paused(tab) and tab.value("Position") == "40"
+  expect text_of(tab, "#noodles") == "Crunchy, 0% at 0:08" and bowls(tab) == 1
 }
 
 test "a press where Put them back was takes the spoon a moment later, and one elsewhere at once" {
@@ -402,5 +378,5 @@ test "a press where Put them back was takes the spoon a moment later, and one el
   wait(delay)
   tab.point_at(canvas, button.x + button.width / 2.0 + shift, button.y + button.height / 2.0)
   tab.pointer_down()
-  expect tab.attribute("Play", "aria-pressed") == "true" and tab.count(css("canvas.holding")) == 1
+  expect pace(tab) == "Play" and tab.count(css("canvas.holding")) == 1
 }

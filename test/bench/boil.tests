@@ -1,6 +1,7 @@
 import test_tabs { becomes_true, wait }
+import ../helpers { open_camp, text_of }
 import ../pot/mountain { Camp }
-import ./helpers { open_bench, text_of, whole_bundle, work_the_controls }
+import ./helpers as bench { small_window, whole_bundle, work_the_controls }
 
 with test_tabs
 
@@ -10,7 +11,7 @@ test "at every camp, the page's own pot keeps the brief's three rules through a 
   set_time_limit(480s)
 
   camp = each(Camp.all)
-  tab = open_bench(5)
+  tab = open_camp(window: small_window)
   tab.type("Flame", "100")
   tab.click(camp.title)
   expect becomes_true(30s, () => text_of(tab, ".narrator").starts_with("The lid is dancing"))

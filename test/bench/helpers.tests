@@ -1,18 +1,10 @@
 // What the tests of the witness share.
-import test_tabs { BrowserTab, css, open_blank_tab, wait }
+import test_tabs { BrowserTab, css, wait }
 
 pub const whole_bundle = "24 24 24 24 24 24 24 24 24 24 24 24 24 24"
 
-// A small window is quicker to draw.
-pub fn open_bench(frame_rate: Int) -> BrowserTab {
-  tab = open_blank_tab()
-  tab.resize(640, 360)
-  tab.set_frame_rate(frame_rate)
-  tab.visit("/")
-  tab
-}
-
-pub fn text_of(tab: BrowserTab, selector: Str) -> Text { tab.texts(css(selector)).join(" | ") }
+// It's quicker to draw.
+pub const small_window = (640, 360)
 
 // It finds the controls on the page, so it will try any that are added later.
 pub fn work_the_controls(tab: BrowserTab) {

@@ -1,18 +1,12 @@
-import test_tabs { BoundingBox, BrowserTab, css, open_blank_tab, wait }
+import test_tabs { BoundingBox, BrowserTab, css, wait }
+import ../helpers { bowls, open_camp }
 
 with test_tabs
 
-fn open_with_text(pixels: Int, width: Int, height: Int, notebook: Str? = none) -> BrowserTab {
-  tab = open_blank_tab()
-  tab.add_touch_screen()
-  tab.resize(width, height)
-  tab.set_frame_rate(4)
+// sampler.stet hears of it.
+fn set_text_size(tab: BrowserTab, pixels: Int) {
   tab.store(:local, "text_size", "{pixels}")
-  tab.store(:local, "notebook", notebook)
-  tab.visit("/")
-  wait(500ms)
   expect tab.bounding_box("Altitude").height == 1.5 * F64(pixels)
-  tab
 }
 
 fn expect_to_fit(tab: BrowserTab, selector: Str, width: Int) {
@@ -25,7 +19,8 @@ test "with text at 20 pixels, a phone has room for the noodles' control and a ta
   set_time_limit(120s)
 
   (width, height) = each((320, 568), (360, 740))
-  tab = open_with_text(20, width, height)
+  tab = open_camp(window: (width, height), has_touch: true, frame_rate: 4)
+  set_text_size(tab, 20)
   expect_to_fit(tab, ".buttons button, #noodles", width)
   expect not tab.overflows_horizontally(css("html"))
   for label in ["Put them back", "Try again", "Back to the pot"] {
@@ -71,8 +66,9 @@ fn expect_page_to_fit(tab: BrowserTab) {
 test "with text from 16 to 20 pixels, every control and figure fits across any window" {
   set_time_limit(480s)
 
-  tab = open_with_text(each(16, 18, 20), 320, 568, notebook: full_notebook)
-  expect tab.count(css(".earned")) == 5 and tab.count(css(".bowls li")) == 1
+  tab = open_camp(window: (320, 568), has_touch: true, notebook: full_notebook, frame_rate: 4)
+  set_text_size(tab, each(16, 18, 20))
+  expect tab.count(css(".earned")) == 5 and bowls(tab) == 1
   for label in ["Heat camera", "3 stones", "Fast"] { tab.click(label) }
   wait(12s)
   tab.click("Base Camp")
@@ -92,7 +88,8 @@ test "with text from 16 to 20 pixels, every control and figure fits across any w
 test "with text at 20 pixels, Serve stays still as the noodles' figures grow" {
   set_time_limit(240s)
 
-  tab = open_with_text(20, each(320, 376, 390), 740)
+  tab = open_camp(window: (each(320, 376, 390), 740), has_touch: true, frame_rate: 4)
+  set_text_size(tab, 20)
   tab.click("Fast")
   at_first = tab.bounding_box("Serve")
   wait(12s)

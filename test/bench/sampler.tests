@@ -1,5 +1,6 @@
 import json
-import test_tabs { BrowserTab, css, open_blank_tab, wait }
+import test_tabs { BrowserTab, css, wait }
+import ../helpers { open_camp }
 import ../pot/notebook { Journey }
 import ../pot/tasting { Texture, Verdict }
 
@@ -26,17 +27,6 @@ expect Verdict.all.all(
     != others.any(it => it.verdict() == verdict)
 )
 
-// A touch screen has taller buttons.
-fn open_with_stamps(stamps: Str) -> BrowserTab {
-  tab = open_blank_tab()
-  tab.add_touch_screen()
-  tab.resize(320, 568)
-  tab.set_frame_rate(2)
-  tab.store(:local, "notebook", `{"stamps": ` + stamps + "}")
-  tab.visit("/")
-  tab
-}
-
 // Its journey takes as many words as any can.
 fn taste(tab: BrowserTab, texture: Texture) {
   tab.store(:local, "samples", none)
@@ -49,7 +39,7 @@ fn taste(tab: BrowserTab, texture: Texture) {
 test "only a crunchy or a chalky bowl has the button that puts it back, which opens with the focus" {
   set_time_limit(120s)
 
-  tab = open_with_stamps("[]")
+  tab = open_camp(window: (320, 568), has_touch: true, notebook: `{"stamps": []}`, frame_rate: 2)
   for texture in underdone {
     taste(tab, texture)
     expect tab.is_visible("Put them back") and tab.is_focused("Put them back")
@@ -65,7 +55,11 @@ test "at 320 by 568, every tasting shows all its buttons without scrolling" {
   set_time_limit(240s)
 
   // These lead on to Kathmandu, to Base Camp again, and to no camp.
-  tab = open_with_stamps(each("[0]", "[0, 1400, 3440]", "[0, 1400, 3440, 5364, 8849]"))
+  stamps = each("[0]", "[0, 1400, 3440]", "[0, 1400, 3440, 5364, 8849]")
+  notebook = `{"stamps": ` + stamps + "}"
+
+  // A touch screen has taller buttons.
+  tab = open_camp(window: (320, 568), has_touch: true, notebook: notebook, frame_rate: 2)
   for textures in [underdone[..], others[..]] {
     for texture in textures {
       taste(tab, texture)

@@ -1,14 +1,15 @@
 import test_tabs { BrowserTab, css, wait }
+import ../helpers { canvas, open_camp, pace, text_of }
 import ../pot/space { Vector, vector }
 import ../scene/camera { Camera, Clearing }
-import ./helpers { open_bench, text_of, whole_bundle, work_the_controls }
+import ./helpers as bench { small_window, whole_bundle, work_the_controls }
 
 with test_tabs
 
 test "ten seconds after Namche is picked, the pot has 14 noodles of 24 segments each" {
   set_time_limit(120s)
 
-  tab = open_bench(5)
+  tab = open_camp(window: small_window)
   tab.click("Namche")
   wait(10s)
   expect text_of(tab, "#height") == "3,440 m" and text_of(tab, "#segments") == whole_bundle
@@ -17,7 +18,7 @@ test "ten seconds after Namche is picked, the pot has 14 noodles of 24 segments 
 test "on the page's own pot, only the moving spoon frees a noodle, and only the flame scorches one" {
   set_time_limit(240s)
 
-  tab = open_bench(5)
+  tab = open_camp(window: small_window)
   tab.click("Fast")
   wait(7s)
   tab.click("Play")
@@ -29,8 +30,6 @@ test "on the page's own pot, only the moving spoon frees a noodle, and only the 
   work_the_controls(tab)
   expect text_of(tab, "#floor") == "held scorched scraped"
 }
-
-const canvas = css("canvas[role=img]")
 
 fn stuck_places(tab: BrowserTab) -> List<Vector> {
   tab.texts(css("#places li")).map(text => {
@@ -56,14 +55,14 @@ fn touch(tab: BrowserTab, at: Vector) -> Text {
   tab.finger_up()
 
   // Only taking the spoon sets a paused pot going.
-  held = if tab.attribute("Play", "aria-pressed") == "true" { "spoon" } else { "burner" }
+  held = if pace(tab) == "Play" { "spoon" } else { "burner" }
   "{if is_holding { held } else { "nothing" }} at {tab.value("Position")}"
 }
 
 test "on a small phone, a touch just below a ring takes the spoon, and leaves the burner alone" {
   set_time_limit(240s)
 
-  tab = open_bench(5)
+  tab = open_camp(window: small_window)
   tab.resize(320, 568, pixel_ratio: each(1.0, 2.0))
   tab.click("Fast")
   wait(9s)
@@ -87,7 +86,7 @@ test "on a small phone, a touch just below a ring takes the spoon, and leaves th
 test "noodles that are put back on the running page are as soft, as scorched and where they were" {
   set_time_limit(120s)
 
-  tab = open_bench(5)
+  tab = open_camp(window: small_window)
   tab.click("Fast")
   wait(5s)
   tab.click("Pause")

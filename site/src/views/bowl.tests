@@ -1,7 +1,7 @@
 import random
 import test_tabs { BoundingBox, BrowserTab, css, wait }
 import ../helpers {
-  Pointer, on_the_summit, open_camp, open_phone, press_at, scroll_to, scrolled, settings,
+  Pointer, bowls, is_paused, on_the_summit, open_camp, press_at, scroll_to, scrolled, settings,
   start_batch, text_of,
 }
 
@@ -27,13 +27,9 @@ fn tap_twice(tab: BrowserTab, label: Str, gap: Duration = 150ms) {
   press_at(tab, :finger, x, y)
 }
 
-fn is_paused(tab: BrowserTab) -> Bool { tab.attribute("Pause", "aria-pressed") == "true" }
-
-fn bowls(tab: BrowserTab) -> Int { tab.count(css(".bowls li")) }
-
 test "a double tap on Put them back leaves Altitude alone, but a tap after 600 ms moves it" {
   gap = each(150ms, 600ms)
-  tab = open_phone(390, 844)
+  tab = open_camp(window: (390, 844), has_touch: true)
   start_batch(tab, "Summit")
   serve_at(tab, 134.0)
   tap_twice(tab, "Put them back", gap: gap)
@@ -52,7 +48,7 @@ test "a double tap on a tasting's button leaves the slider behind it alone" {
     (568, 320, 652.0, "Put them back"),
     (390, 844, 82.0, "Try again"),
   )
-  tab = open_phone(width, height)
+  tab = open_camp(window: (width, height), has_touch: true)
   start_batch(tab, "Namche")
   serve_at(tab, offset)
   tap_twice(tab, label)
@@ -113,7 +109,7 @@ test "whatever lies behind a tasting, the second half of a double press does not
 
   (pointer, width, height) =
     each((Pointer.finger, 390, 844), (Pointer.finger, 568, 320), (Pointer.mouse, 700, 900))
-  tab = open_phone(width, height)
+  tab = open_camp(window: (width, height), has_touch: true)
   start_batch(tab, "Namche")
   var dice = random.new(1)
   for step in 0..24 {
@@ -147,7 +143,7 @@ test "a second Enter or Space on a tasting's button does nothing either" {
 
 test "a second press that's held past the half second, or dragged away, still does nothing" {
   pointer = each(Pointer.all)
-  tab = open_phone(390, 844)
+  tab = open_camp(window: (390, 844), has_touch: true)
   start_batch(tab, "Summit")
   serve_at(tab, 134.0)
   (x, y) = middle_of(tab, "Put them back")
@@ -174,7 +170,7 @@ test "a second press that's held past the half second, or dragged away, still do
 
 test "a press just over 16 pixels from the one that closed a tasting works at once" {
   pointer = each(Pointer.all)
-  tab = open_phone(390, 844)
+  tab = open_camp(window: (390, 844), has_touch: true)
   start_batch(tab, "Summit")
   serve_at(tab, 134.0)
   (x, y) = middle_of(tab, "Put them back")
@@ -240,7 +236,7 @@ test "no press but on its buttons, and no key but Escape, loses a bowl that can 
   set_time_limit(240s)
 
   pointer = each(Pointer.all)
-  tab = open_phone(390, 844)
+  tab = open_camp(window: (390, 844), has_touch: true)
   start_batch(tab, "Summit")
   serve_at(tab, 134.0)
   (card, buttons) = (tab.bounding_box(css("dialog")), tab.bounding_boxes(css("dialog button")))

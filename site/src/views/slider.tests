@@ -1,13 +1,13 @@
 import random
 import test_tabs { BrowserTab, css, wait }
 import ../helpers {
-  canvas, on_the_summit, open_phone, press_at, scroll_to, scrolled, settings, start_batch,
+  canvas, on_the_summit, open_camp, press_at, scroll_to, scrolled, settings, start_batch,
 }
 
 with test_tabs
 
 fn open_on_the_summit(width: Int, height: Int) -> BrowserTab {
-  tab = open_phone(width, height)
+  tab = open_camp(window: (width, height), has_touch: true)
   start_batch(tab, "Summit")
   tab
 }
