@@ -1,5 +1,7 @@
 import test_tabs { BoundingBox, BrowserTab, TestColor, css, open_blank_tab, wait }
-import ./helpers { color_at, is_paused, number_in, open_camp, percent_done, point_at, text_of }
+import ./helpers {
+  color_at, is_paused, number_in, open_camp, percent_done, point_at, text_of, windows,
+}
 
 with test_tabs
 
@@ -148,16 +150,16 @@ fn is_inside(inner: BoundingBox, outer: BoundingBox) -> Bool {
     and outer.y <= inner.y <= outer.y + outer.height - inner.height
 }
 
-// The widths include those on each side of a change of layout.
+// Each window is tried at its own height, and at four others.
 test "in a window of any shape, the picture has room, and no words or controls are cut off" {
-  set_time_limit(120s)
+  set_time_limit(240s)
 
-  height = each(200, 320, 480, 900)
+  other_height = each<Int?>(none, 200, 320, 480, 900)
   tab = open_camp()
   tab.click("Pause")
   tab.click("Heat camera")
-  for width in [320, 400, 480, 568, 599, 600, 667, 760, 761, 1280] {
-    tab.resize(width, height)
+  for (width, height) in windows {
+    tab.resize(width, other_height else height)
     picture = tab.bounding_box(css("canvas"))
     expect picture.width >= 260.0 and picture.height >= 175.0
     for words in ["h1", ".readings", ".narrator", ".heat-scale"] {

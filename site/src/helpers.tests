@@ -22,6 +22,18 @@ pub fn open_camp(
   tab
 }
 
+// These include the least of each layout, and those on each side of a change of layout. When
+// style.css gains such a change, add its windows here.
+pub const windows = [
+  // These are upright.
+  (320, 568), (340, 600), (360, 640), (360, 740), (376, 700), (390, 844), (400, 640), (568, 568),
+  (760, 800), (761, 1024),
+
+  // These are sideways.
+  (326, 320), (480, 320), (568, 320), (599, 400), (600, 320), (600, 599), (667, 375), (844, 390),
+  (1010, 521), (1280, 600), (1280, 800), (1920, 320),
+]
+
 // Scrolls to this far below the top of the page.
 pub fn scroll_to(tab: BrowserTab, offset: F64) {
   tab.hover(css("#height"))

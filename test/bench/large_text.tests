@@ -1,5 +1,5 @@
 import test_tabs { BoundingBox, BrowserTab, css, wait }
-import ../helpers { bowls, open_camp }
+import ../helpers { bowls, open_camp, windows }
 
 with test_tabs
 
@@ -38,12 +38,6 @@ const full_notebook = `
   {"stamps": [0, 1400, 3440, 5364, 8849], "bowls": [{"texture": {"mean": 100, "firmest": 90},
   "journey": {"lowest": 5364, "highest": 8849, "ticks": 20000}}]}
   `
-
-// These include those on each side of a change of layout.
-const windows = [
-  (320, 568), (340, 600), (360, 740), (376, 700), (390, 844), (326, 320), (480, 320), (568, 320),
-  (599, 400), (600, 320), (667, 375), (760, 800), (761, 1024), (1280, 800),
-]
 
 // The line that its label runs along.
 fn middle_of(box: BoundingBox) -> BoundingBox {

@@ -1,6 +1,6 @@
 // These find the pot by its pixels, to check that none of the words over the picture hides it.
 import test_tabs { BoundingBox, BrowserTab, TestColor, css, wait }
-import ../helpers { canvas, open_camp, text_of }
+import ../helpers { canvas, open_camp, text_of, windows }
 
 with test_tabs
 
@@ -97,12 +97,6 @@ test "on a small phone, the burner, the pot and the goal can all be seen" {
 
 type Telling = paused | warming | held_down | sticking
 
-// These include the least of each layout, and those on each side of a change of layout.
-const windows = [
-  (320, 568), (360, 640), (390, 844), (568, 568), (760, 800), (761, 1024), (568, 320), (599, 400),
-  (600, 320), (600, 599), (844, 390), (1010, 521), (1280, 600), (1920, 320),
-]
-
 test "in any window from a small phone's up, no words hide the pot, whatever the narrator says" {
   set_time_limit(480s)
 
@@ -120,6 +114,8 @@ test "in any window from a small phone's up, no words hide the pot, whatever the
   }
 
   for (width, height) in windows {
+    // A small phone is 568 pixels long, and less than that has no room between the words.
+    if max(width, height) < 568 { continue }
     look_through(tab, width, height)
     expect (text_of(tab, ".narrator") == longest_words) == (telling == :held_down)
     expect (text_of(tab, ".narrator") == longest_warning) == (telling == :sticking)
