@@ -22,6 +22,12 @@ pub fn open_camp(
   tab
 }
 
+pub fn open_paused() -> BrowserTab {
+  tab = open_camp()
+  tab.click("Pause")
+  tab
+}
+
 // These include the least of each layout, and those on each side of a change of layout. When
 // style.css gains such a change, add its windows here.
 pub const windows = [
@@ -65,6 +71,14 @@ pub fn press_at(tab: BrowserTab, pointer: Pointer, x: F64, y: F64) {
 pub fn start_batch(tab: BrowserTab, camp: Str) {
   for button in ["Pause", camp, "Start again with cold water"] { tab.click(button) }
   scroll_to(tab, 0.0)
+}
+
+// Serves by the keyboard with the page scrolled this far, and waits until a press is a new one.
+pub fn serve_at(tab: BrowserTab, offset: F64) {
+  tab.focus("Serve")
+  scroll_to(tab, offset)
+  tab.press("enter")
+  wait(600ms)
 }
 
 // Where Altitude, Flame and Position stand, and what the page says of the pot.

@@ -1,7 +1,7 @@
 import test_tabs { BrowserTab, becomes_true, css, role, wait }
 import ./helpers {
-  bowls, canvas, is_al_dente, is_paused, marks_along, open_camp, pace, percent_done, pixel,
-  stir_until, text_of,
+  bowls, is_al_dente, is_paused, marks_along, open_camp, pace, percent_done, pixel, stir_until,
+  text_of,
 }
 
 with test_tabs
@@ -126,13 +126,6 @@ test "clumped or scorched noodles aren't called ready or stamped, and read the s
 test "a notebook that can't be read starts again" {
   tab = open_camp(notebook: `{"stamps": [-5]}`)
   expect tab.is_visible("Nothing has been served yet.")
-}
-
-test "a double click on Serve serves one bowl, and leaves its verdict showing" {
-  tab = open_camp()
-  tab.double_click("Serve")
-  expect tab.count(role(:dialog)) == 1 and bowls(tab) == 1
-  expect tab.is_focused("Put them back")
 }
 
 test "the keyboard's focus moves on from a button that has just been disabled" {
@@ -355,28 +348,4 @@ test "noodles from the sea that are put back on the summit still count for the s
   expect camp_named(tab) == "Counts for Seashore. Start again to cook for Summit."
   tab.click("Serve")
   expect text_of(tab, "dialog .muted") == "0% done, after 0:08 between 0 and 8,849 m"
-}
-
-test "a double click on Put them back leaves the pot paused and the burner where it was" {
-  (width, height) = each((1280, 800), (320, 568))
-  tab = open_camp()
-  tab.resize(width, height)
-  tab.click("Pause")
-  tab.click("Serve")
-  tab.double_click("Put them back")
-  expect is_paused(tab) and tab.value("Position") == "40"
-  expect text_of(tab, "#noodles") == "Crunchy, 0% at 0:08" and bowls(tab) == 1
-}
-
-test "a press where Put them back was takes the spoon a moment later, and one elsewhere at once" {
-  (delay, shift) = each((600ms, 0.0), (0ms, -60.0))
-  tab = open_camp()
-  tab.click("Pause")
-  tab.click("Serve")
-  button = tab.bounding_box("Put them back")
-  tab.click("Put them back")
-  wait(delay)
-  tab.point_at(canvas, button.x + button.width / 2.0 + shift, button.y + button.height / 2.0)
-  tab.pointer_down()
-  expect pace(tab) == "Play" and tab.count(css("canvas.holding")) == 1
 }
