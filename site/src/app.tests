@@ -1,6 +1,6 @@
 import test_tabs { BoundingBox, BrowserTab, TestColor, css, open_blank_tab, wait }
 import ./helpers {
-  color_at, is_paused, number_in, open_camp, percent_done, point_at, text_of, windows,
+  color_at, is_paused, number_in, open_camp, open_paused, percent_done, point_at, text_of, windows,
 }
 
 with test_tabs
@@ -74,33 +74,6 @@ test "on the summit the lid dances at 70 °C, until stones outweigh the steam" {
   expect color_at(tab, 128.0, -204.0).r > bare.r + 80
 }
 
-test "Pause stops the cooking but not the climb, a stir goes on, and Fast is three times as fast" {
-  tab = open_camp()
-  tab.click("Start again with cold water")
-  tab.click("Pause")
-  tab.click("Kathmandu")
-  wait(2s)
-  expect text_of(tab, "#water, #height, #noodles") == "15.0 °C | 1,400 m | Crunchy, 0% at 0:00"
-  expect text_of(tab, ".narrator").starts_with("Time is paused.")
-
-  tab.click("Stir")
-  wait(1s)
-  expect text_of(tab, "#noodles") == "Crunchy, 0% at 0:20"
-  tab.click("Fast")
-  wait(1s)
-  expect text_of(tab, "#noodles") == "Crunchy, 0% at 1:20"
-}
-
-test "a hidden tab's pot doesn't cook on unwatched" {
-  tab = open_camp()
-  before = number_in(tab, "#water")
-  tab.hide()
-  wait(5m)
-  tab.show()
-  wait(200ms)
-  expect number_in(tab, "#water") - before < 1.5
-}
-
 test "someone who has asked for less motion starts paused" {
   tab = open_blank_tab()
   tab.set_reduced_motion(true)
@@ -110,8 +83,7 @@ test "someone who has asked for less motion starts paused" {
 }
 
 test "the heat camera shows cold water in its scale's coldest color, and hot water in another" {
-  tab = open_camp()
-  tab.click("Pause")
+  tab = open_paused()
   tab.click("Heat camera")
   wait(400ms)
   hot = color_at(tab, 224.0, 30.0)
@@ -155,8 +127,7 @@ test "in a window of any shape, the picture has room, and no words or controls a
   set_time_limit(240s)
 
   other_height = each<Int?>(none, 200, 320, 480, 900)
-  tab = open_camp()
-  tab.click("Pause")
+  tab = open_paused()
   tab.click("Heat camera")
   for (width, height) in windows {
     tab.resize(width, other_height else height)

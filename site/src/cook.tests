@@ -1,5 +1,6 @@
+// How time passes on the page, at each pace.
 import test_tabs { BrowserTab, TestColor, css, wait }
-import ./helpers { color_at, open_camp, text_of }
+import ./helpers { color_at, number_in, open_camp, text_of }
 
 with test_tabs
 
@@ -81,4 +82,31 @@ test "noodles stick, scorch and are stirred free alike on Play and on Fast" {
   expect not on_play[1].contains("stuck") and not on_play[1].contains("Stir!")
   expect on_play[1].ends_with("% scorched")
   expect neglected_and_stirred("Fast", 1s) == on_play
+}
+
+test "Pause stops the cooking but not the climb, a stir goes on, and Fast is three times as fast" {
+  tab = open_camp()
+  tab.click("Start again with cold water")
+  tab.click("Pause")
+  tab.click("Kathmandu")
+  wait(2s)
+  expect text_of(tab, "#water, #height, #noodles") == "15.0 °C | 1,400 m | Crunchy, 0% at 0:00"
+  expect text_of(tab, ".narrator").starts_with("Time is paused.")
+
+  tab.click("Stir")
+  wait(1s)
+  expect text_of(tab, "#noodles") == "Crunchy, 0% at 0:20"
+  tab.click("Fast")
+  wait(1s)
+  expect text_of(tab, "#noodles") == "Crunchy, 0% at 1:20"
+}
+
+test "a hidden tab's pot doesn't cook on unwatched" {
+  tab = open_camp()
+  before = number_in(tab, "#water")
+  tab.hide()
+  wait(5m)
+  tab.show()
+  wait(200ms)
+  expect number_in(tab, "#water") - before < 1.5
 }

@@ -102,6 +102,8 @@ pub fn is_paused(tab: BrowserTab) -> Bool { pace(tab) == "Pause" }
 // The label of the Time button that's pressed.
 pub fn pace(tab: BrowserTab) -> Text { text_of(tab, "[aria-label=Time] [aria-pressed=true]") }
 
+pub fn camp_named(tab: BrowserTab) -> Text { text_of(tab, "#counts-for") }
+
 // How many bowls the notebook shows.
 pub fn bowls(tab: BrowserTab) -> Int { tab.count(css(".bowls li")) }
 

@@ -1,3 +1,5 @@
+import test_tabs { BoundingBox, becomes_true, wait }
+import ../helpers { open_camp, text_of }
 import ../pot/lid { Side, Stones }
 
 type Puff = u32 where it <= 500_000
@@ -40,4 +42,22 @@ test "only a raised lid with no more push than weight is falling" {
   tied = after_a_puff(318_845, 2)
   expect tied.push == tied.weight()
   expect figures(tied) == "300 g of push, 300 g of weight, so it's falling"
+}
+
+test "the stones' buttons stay still as the lid's figures change" with test_tabs {
+  set_time_limit(120s)
+
+  (width, height) = each((320, 568), (600, 320), (1280, 800))
+  tab = open_camp()
+  tab.resize(width, height)
+  tab.click("Summit")
+  wait(5s)
+  tab.set_frame_rate(60)
+  var places = List<BoundingBox>()
+  for is_falling in [false, true] {
+    expect becomes_true(3s, () => text_of(tab, "#lid").ends_with("falling") == is_falling)
+    places.push(tab.bounding_box("3 stones"))
+  }
+
+  expect places[0] == places[1]
 }

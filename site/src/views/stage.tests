@@ -114,24 +114,6 @@ test "a lid that's up with less push than weight is said to be falling" {
   expect text_of(tab, "#lid").ends_with(" g of push, 300 g of weight, so it's falling")
 }
 
-test "the stones' buttons stay still as the lid's figures change" {
-  set_time_limit(120s)
-
-  (width, height) = each((320, 568), (600, 320), (1280, 800))
-  tab = open_camp()
-  tab.resize(width, height)
-  tab.click("Summit")
-  wait(5s)
-  tab.set_frame_rate(60)
-  var places = List<test_tabs.BoundingBox>()
-  for is_falling in [false, true] {
-    expect becomes_true(3s, () => text_of(tab, "#lid").ends_with("falling") == is_falling)
-    places.push(tab.bounding_box("3 stones"))
-  }
-
-  expect places[0] == places[1]
-}
-
 test "on a phone, stuck places are marked, through the heat camera too, until a finger scrapes them" {
   set_time_limit(120s)
 
