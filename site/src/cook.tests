@@ -1,6 +1,6 @@
-// How time passes on the page, at each pace.
+// How time passes on the page, at each pace, and what starting again keeps.
 import test_tabs { BrowserTab, TestColor, css, wait }
-import ./helpers { color_at, number_in, open_camp, text_of }
+import ./helpers { color_at, is_paused, number_in, open_camp, open_paused, pace, settings, text_of }
 
 with test_tabs
 
@@ -109,4 +109,40 @@ test "a hidden tab's pot doesn't cook on unwatched" {
   tab.show()
   wait(200ms)
   expect number_in(tab, "#water") - before < 1.5
+}
+
+// Turns the flame down, moves it to the right, and puts two stones on the lid.
+fn rearrange(tab: BrowserTab) {
+  tab.type("Flame", "30")
+  tab.type("Position", "80")
+  tab.click("2 stones")
+}
+
+test "settings leave time paused, a splash sets it going, and a splash or a stir leaves it on Fast" {
+  tab = open_paused()
+  tab.click("Namche")
+  rearrange(tab)
+  tab.click("Heat camera")
+  wait(3s)
+  expect is_paused(tab)
+
+  tab.click("Cold splash")
+  expect pace(tab) == "Play"
+  for button in ["Fast", "Cold splash", "Stir"] {
+    tab.click(button)
+    expect pace(tab) == "Fast"
+  }
+}
+
+test "Start again puts a cold pot where this one is heading, and keeps the burner, stones and pace" {
+  tab = open_paused()
+  rearrange(tab)
+  tab.click("Summit")
+  wait(1s)
+  expect text_of(tab, "#height") == "3,000 m"
+
+  tab.click("Start again with cold water")
+  expect settings(tab) == "8849 30 80 | 8,849 m | Counts for Summit. | 30%"
+  expect text_of(tab, "#water, #boils") == "15.0 °C | 70.2 °C"
+  expect text_of(tab, "#lid") == "0 g of push, 540 g of weight" and is_paused(tab)
 }

@@ -1,5 +1,5 @@
 import test_tabs { BrowserTab, css, wait }
-import ./helpers { canvas, color_at, open_camp, pixel, point_at }
+import ./helpers { canvas, color_at, is_paused, open_camp, open_paused, pace, pixel, point_at }
 import ./pot/helpers as noodles
 import ./pot/space { vector }
 
@@ -29,6 +29,18 @@ test "the spoon follows a drag, stays in the water, and goes back when it's let 
   tab.pointer_up()
   wait(2s)
   expect spoon_is_resting(tab)
+}
+
+test "a right click on the water does nothing, where a left click sets a paused pot going" {
+  tab = open_paused()
+  point_at(tab, 100.0, 100.0)
+  tab.right_click(canvas)
+  wait(1s)
+  expect is_paused(tab) and spoon_is_resting(tab) and tab.count(css("canvas.holding")) == 0
+
+  tab.pointer_down()
+  tab.pointer_up()
+  expect pace(tab) == "Play"
 }
 
 test "the Stir button goes round for a few seconds" {

@@ -1,6 +1,8 @@
 // Serving: which bowls earn a stamp, where they count for, and which camp comes next.
 import test_tabs { becomes_true, css, role, wait }
-import ./helpers { bowls, is_al_dente, open_camp, open_paused, stir_until, text_of }
+import ./helpers {
+  bowls, is_al_dente, is_paused, open_camp, open_paused, start_batch, stir_until, text_of,
+}
 
 with test_tabs
 
@@ -123,4 +125,34 @@ test "a bowl counts for where it was carried while time was paused" {
 
   tab.click("Serve")
   expect text_of(tab, "dialog .muted") == "0% done, after 0:00 between 0 and 3,440 m"
+}
+
+test "al dente noodles that are carried up from the sea only stamp the seashore, and say why" {
+  set_time_limit(240s)
+
+  tab = open_camp()
+  stir_until(tab, 2s, () => is_al_dente(tab))
+  for button in ["Pause", "Namche"] { tab.click(button) }
+  wait(2s)
+  expect text_of(tab, "#height") == "3,440 m"
+
+  tab.click("Serve")
+  expect text_of(tab, "dialog h2") == "Al dente"
+  expect text_of(tab, "dialog .muted").ends_with(" between 0 and 3,440 m")
+  expect text_of(tab, "dialog .stamp, dialog .stamp + p")
+    == "Stamped: Seashore | A bowl counts for the lowest place that it has been."
+  expect text_of(tab, "dialog button") == "Back to the pot | Next: Namche"
+  expect text_of(tab, ".earned strong") == "Seashore"
+}
+
+test "with no camp left uphill, the next is the lowest without a stamp, and the pot starts there" {
+  tab = open_camp(notebook: `{"stamps": [0, 8849]}`)
+  start_batch(tab, "Summit")
+  tab.click("Serve")
+  expect text_of(tab, "dialog button:last-child") == "Next: Kathmandu"
+
+  tab.click("Next: Kathmandu")
+  expect text_of(tab, "#water, #boils, #height") == "15.0 °C | 95.3 °C | 1,400 m"
+  expect text_of(tab, "#noodles, #counts-for") == "Crunchy, 0% at 0:00 | Counts for Kathmandu."
+  expect is_paused(tab)
 }

@@ -1,6 +1,6 @@
 // What the notebook shows of the bowls and stamps that were saved.
-import test_tabs
-import ../helpers { open_camp, text_of }
+import test_tabs { css }
+import ../helpers { open_camp, open_paused, text_of }
 
 with test_tabs
 
@@ -30,7 +30,31 @@ test "a bowl that an older page saved keeps its verdict and its stamp" {
   expect text_of(tab, ".bowls strong, .earned strong") == "Seashore | Crunchy, 0% | Al dente, 118%"
 }
 
-test "a notebook that can't be read starts again" {
-  tab = open_camp(notebook: `{"stamps": [-5]}`)
+test "of thirteen bowls, the notebook keeps the latest twelve, with the newest first" {
+  set_time_limit(120s)
+
+  tab = open_paused()
+  for altitude in 100..=1300 by 100 {
+    tab.type("Altitude", "{altitude}")
+    for button in ["Start again with cold water", "Serve"] { tab.click(button) }
+    tab.press("escape")
+  }
+
+  tab.reload()
+  expect tab.texts(css(".bowls strong")) == List.filled(12, Text("Crunchy, 0%"))
+  expect tab.texts(css(".bowls small"))
+    == List.filled_by(12, i => "0:00 at {(1300 - 100 * i).with_commas()} m")
+}
+
+test "a notebook that can't be read shows as empty, and is put aside at the next bowl" {
+  unreadable = each("not a notebook", `{"stamps": [-5]}`)
+  tab = open_camp(notebook: unreadable)
   expect tab.is_visible("Nothing has been served yet.")
+  expect tab.stored(:local, "notebook") == unreadable
+  expect tab.stored(:local, "notebook.unread") is none
+
+  for button in ["Pause", "Serve"] { tab.click(button) }
+  tab.reload()
+  expect text_of(tab, ".bowls strong") == "Crunchy, 0%"
+  expect tab.stored(:local, "notebook.unread") == unreadable
 }

@@ -1,7 +1,7 @@
 import random
 import test_tabs { BrowserTab, css, wait }
 import ../helpers {
-  canvas, on_the_summit, open_camp, press_at, scroll_to, scrolled, settings, start_batch,
+  canvas, on_the_summit, open_camp, press_at, scroll_to, scrolled, settings, start_batch, text_of,
 }
 
 with test_tabs
@@ -70,6 +70,20 @@ test "a sideways drag moves a slider before the finger lifts" {
   move_to(tab, "Altitude", 195.0, y)
   wait(4s)
   expect settings(tab) == half_way_down
+}
+
+test "a drag past either end of a slider stops there, and a turn upward doesn't scroll the page" {
+  tab = open_camp(window: (390, 844), has_touch: true)
+  scroll_to(tab, 200.0)
+  track = tab.bounding_box("Flame")
+  (_, y) = touch(tab, "Flame", 0.5)
+  move_to(tab, "Flame", track.x - 60.0, y)
+  expect tab.value("Flame") == "0" and text_of(tab, "#flame") == "Off"
+
+  move_to(tab, "Flame", track.x + track.width + 15.0, y - 100.0)
+  tab.finger_up()
+  expect settings(tab) == "0 100 40 | 0 m | Counts for Seashore. | 100%"
+  expect scrolled(tab) == 200.0
 }
 
 test "a tap on a slider, or a little below it, sets it to what a click on it does" {
