@@ -6,6 +6,7 @@ import ../pot/notebook { Bowl, Journey }
 import ../pot/watch
 import ../presses
 import ./bowl_picture { BowlPicture }
+import ./controls { FocusTarget }
 
 // Such as "8:00 at 0 m", or "9:20 between 0 and 1,400 m".
 pub fn summary(journey: Journey) -> Text {
@@ -14,32 +15,31 @@ pub fn summary(journey: Journey) -> Text {
   if lowest == highest { "{time} at {lowest} m" } else { "{time} between {lowest} and {highest} m" }
 }
 
-// One that offers to put its bowl back ignores a press outside it.
+// One that offers to put its bowl back ignores a press outside it, which takes an AlertDialog. Both
+// kinds share the handlers on the div, but a keydown never leaves a dialog.
 pub view Tasting(bowl: Bowl) {
-  if bowl.texture.verdict().is_underdone() {
-    <dialog.AlertDialog
-      class="tasting"
-      aria-label="Tasting"
-      on.mousedown={keep_focus(event)}
-      on.pointerup={presses.note_pointer(event)}
-      on.keydown={presses.note_key(event)}
-      on.keyup={presses.note_key(event)}
-      on.close={go_back()}
-    >
-      <Card bowl={bowl}/>
-    </dialog.AlertDialog>
-  } else {
-    <dialog.Dialog
-      class="tasting"
-      aria-label="Tasting"
-      on.pointerup={presses.note_pointer(event)}
-      on.keydown={presses.note_key(event)}
-      on.keyup={presses.note_key(event)}
-      on.close={go_back()}
-    >
-      <Card bowl={bowl}/>
-    </dialog.Dialog>
-  }
+  <div on.pointerup={presses.note_pointer(event)} on.keyup={presses.note_key(event)}>
+    if bowl.texture.verdict().is_underdone() {
+      <dialog.AlertDialog
+        class="tasting"
+        aria-label="Tasting"
+        on.mousedown={keep_focus(event)}
+        on.keydown={presses.note_key(event)}
+        on.close={give_up()}
+      >
+        <Card bowl={bowl}/>
+      </dialog.AlertDialog>
+    } else {
+      <dialog.Dialog
+        class="tasting"
+        aria-label="Tasting"
+        on.keydown={presses.note_key(event)}
+        on.close={give_up()}
+      >
+        <Card bowl={bowl}/>
+      </dialog.Dialog>
+    }
+  </div>
 }
 
 view Card(bowl: Bowl) {
@@ -56,9 +56,22 @@ view Card(bowl: Bowl) {
   if meals.next_camp is none { <p>"You've cooked them just right at every camp."</p> }
   <footer>
     if @verdict.is_underdone() { <PutBack/> }
-    <button autofocus={not @verdict.is_underdone()} on.click={go_back()}>"Back to the pot"</button>
+    <button autofocus={not @verdict.is_underdone()} on.click={give_up()}>"Back to the pot"</button>
     if meals.next_camp is some(camp) { <Onward camp={camp} is_again={camp == bowl.camp()}/> }
   </footer>
+}
+
+view PutBack() {
+  // The notebook lives in the browser's storage, so this can't change it.
+  claim never uses Storage
+
+  <button autofocus on.click={close(:stir, () => meals.put_back())}>"Put them back"</button>
+}
+
+view Onward(camp: Camp, is_again: Bool) {
+  <button class="primary" on.click={close(:serve, () => meals.cook_at(camp))}>
+    if is_again { "Try again" } else { "Next: {camp.title}" }
+  </button>
 }
 
 // A press outside would take the focus from "Put them back", as would a double click on Serve.
@@ -66,41 +79,22 @@ fn keep_focus(event: PointerEvent) {
   if event.target_is_self or event.click_count > 1 { event.prevent_default() }
 }
 
-// The focus would go back to Serve, but that's disabled while the pot is empty.
-action go_back() {
-  skip if running
+// The focus can't go back to Serve, which is disabled while the pot is empty.
+fn give_up() { close(:add_noodles, () => meals.clear_away()) }
 
-  presses.ignore_repeat("add-noodles")
-  meals.clear_away()
-  await next_draw()
-  Window.focus("add-noodles")
-}
+// Every way of closing a tasting comes through here. `next` is where the focus goes.
+fn close(next: FocusTarget, dispose_of_bowl: fn()) {
+  presses.ignore_repeat(next.id)
+  dispose_of_bowl()
 
-view PutBack() {
-  // The notebook lives in the browser's storage, so this can't change it.
-  claim never uses Storage
-
-  <button autofocus on.click={put_back()}>"Put them back"</button>
+  // The browser gives the focus back to Serve by itself, and doesn't scroll the page to do it.
+  if next != :serve { move_focus(next) }
 }
 
 // Nothing behind the tasting can take the focus until it has gone.
-action put_back() {
+action move_focus(next: FocusTarget) {
   skip if running
 
-  presses.ignore_repeat("stir")
-  meals.put_back()
   await next_draw()
-  Window.focus("stir")
-}
-
-// The browser gives the focus back to Serve.
-fn go_on(camp: Camp) {
-  presses.ignore_repeat("serve")
-  meals.cook_at(camp)
-}
-
-view Onward(camp: Camp, is_again: Bool) {
-  <button class="primary" on.click={go_on(camp)}>
-    if is_again { "Try again" } else { "Next: {camp.title}" }
-  </button>
+  Window.focus(next.id)
 }

@@ -12,6 +12,13 @@ import ./slider { Slider }
 import ./tools { Tools }
 import ./trail { Trail }
 
+// The buttons that the page sends the focus to.
+pub table FocusTarget | id: Literal {
+  stir                | "stir"
+  add_noodles         | "add-noodles"
+  serve               | "serve"
+}
+
 // Stet would drop a quick tap that's well over 16 pixels from one that closed a tasting. That rule
 // is in presses.stet, so each button and switch here says `data-allow-double-press`.
 pub view Controls() {
@@ -50,7 +57,7 @@ view BurnerControls() {
 // The button is disabled once they're in, so the focus moves on.
 fn add_noodles() {
   cook.add_noodles()
-  Window.focus("stir")
+  Window.focus(FocusTarget.stir.id)
 }
 
 view NoodleControls() {
@@ -73,14 +80,14 @@ view NoodleControls() {
       <CountsFor/>
     </div>
     <div class="buttons">
-      <button id="stir" data-allow-double-press="" on.click={hands.stir()}>
+      <button id={FocusTarget.stir.id} data-allow-double-press="" on.click={hands.stir()}>
         <Icon name={icons.rotate_cw}/>"Stir"
       </button>
       <button data-allow-double-press="" on.click={cook.splash()}>
         <Icon name={icons.droplets}/>"Cold splash"
       </button>
       <button
-        id="add-noodles"
+        id={FocusTarget.add_noodles.id}
         disabled={cook.texture is not none}
         data-allow-double-press=""
         on.click={add_noodles()}
@@ -116,7 +123,7 @@ view CountsFor() {
 
 view Serve() {
   <button
-    id="serve"
+    id={FocusTarget.serve.id}
     class="primary"
     disabled={cook.texture is none}
     data-allow-double-press=""
