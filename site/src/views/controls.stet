@@ -8,6 +8,7 @@ import ../pot/mountain { camp_reached }
 import ../pot/tasting { Texture, least_al_dente, most_al_dente }
 import ../pot/watch
 import ./lid_controls { LidControls }
+import ./pressable { Button }
 import ./slider { Slider }
 import ./tools { Tools }
 import ./trail { Trail }
@@ -19,8 +20,6 @@ pub table FocusTarget | id: Literal {
   serve               | "serve"
 }
 
-// Stet would drop a quick tap that's well over 16 pixels from one that closed a tasting. That rule
-// is in presses.stet, so each button and switch here says `data-allow-double-press`.
 pub view Controls() {
   <div class="controls">
     <Trail/>
@@ -80,20 +79,19 @@ view NoodleControls() {
       <CountsFor/>
     </div>
     <div class="buttons">
-      <button id={FocusTarget.stir.id} data-allow-double-press="" on.click={hands.stir()}>
+      <Button id={FocusTarget.stir.id} on.click={hands.stir()}>
         <Icon name={icons.rotate_cw}/>"Stir"
-      </button>
-      <button data-allow-double-press="" on.click={cook.splash()}>
+      </Button>
+      <Button on.click={cook.splash()}>
         <Icon name={icons.droplets}/>"Cold splash"
-      </button>
-      <button
+      </Button>
+      <Button
         id={FocusTarget.add_noodles.id}
         disabled={cook.texture is not none}
-        data-allow-double-press=""
         on.click={add_noodles()}
       >
         <Icon name={icons.wheat}/>"Add noodles"
-      </button>
+      </Button>
       <Serve/>
     </div>
   </section>
@@ -122,15 +120,14 @@ view CountsFor() {
 }
 
 view Serve() {
-  <button
+  <Button
     id={FocusTarget.serve.id}
     class="primary"
     disabled={cook.texture is none}
-    data-allow-double-press=""
     on.click={meals.serve()}
   >
     <Icon name={icons.soup}/>"Serve"
-  </button>
+  </Button>
 }
 
 // The gauge runs from 0 to 200 percent. The words above it say the same.

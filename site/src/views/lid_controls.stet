@@ -1,6 +1,7 @@
 // The contest between the steam and the lid, and the stones that can settle it.
 import ../cook
 import ../pot/lid { Lid, most_stones }
+import ./pressable { Button }
 
 // The gauge ends at this many milligrams.
 const full_scale = 800_000
@@ -26,14 +27,13 @@ pub view LidControls() {
       "Stones"
       <div class="segmented" role="group" aria-label="Stones on the lid">
         for stones in 0..=most_stones {
-          <button
+          <Button
             aria-label={stones.with_noun("stone", "stones")}
             aria-pressed={cook.pot.lid.stones == stones}
-            data-allow-double-press=""
             on.click={cook.set_stones(stones)}
           >
             "{stones}"
-          </button>
+          </Button>
         }
       </div>
     </div>

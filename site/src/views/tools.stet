@@ -3,6 +3,7 @@ import icons { Icon }
 import ../cook { Pace }
 import ../noises
 import ../options
+import ./pressable { Button, Switch }
 
 pub view Tools() {
   <section class="control" aria-label="Time and view">
@@ -10,44 +11,22 @@ pub view Tools() {
       "Time"
       <div class="segmented" role="group" aria-label="Time">
         for pace in Pace.all {
-          <button
-            aria-pressed={cook.pace == pace}
-            data-allow-double-press=""
-            on.click={cook.set_pace(pace)}
-          >
+          <Button aria-pressed={cook.pace == pace} on.click={cook.set_pace(pace)}>
             {pace.label}
-          </button>
+          </Button>
         }
       </div>
     </div>
     <div class="switches">
-      <label data-allow-double-press="">
-        <input
-          type="checkbox"
-          role="switch"
-          checked={options.shows_heat}
-          data-allow-double-press=""
-          on.change={options.show_heat(checked)}
-        />
-        "Heat camera"
-      </label>
-      <label data-allow-double-press="">
-        <input
-          type="checkbox"
-          role="switch"
-          checked={noises.is_on}
-          data-allow-double-press=""
-          on.change={noises.turn(checked)}
-        />
-        "Sound"
-      </label>
+      <Switch label="Heat camera" is_on={options.shows_heat} on.flip={options.show_heat(value)}/>
+      <Switch label="Sound" is_on={noises.is_on} on.flip={noises.turn(value)}/>
     </div>
     <StartAgain/>
   </section>
 }
 
 view StartAgain() {
-  <button data-allow-double-press="" on.click={cook.set_up_at(cook.destination)}>
+  <Button on.click={cook.set_up_at(cook.destination)}>
     <Icon name={icons.cooking_pot}/>"Start again with cold water"
-  </button>
+  </Button>
 }

@@ -2,6 +2,7 @@
 import ../cook
 import ../meals
 import ../pot/mountain { Altitude, Camp, summit }
+import ./pressable { Button }
 import ./slider { Slider }
 
 // The picture is 100 by 100. This is how far down it the skyline is, at some altitudes.
@@ -53,17 +54,16 @@ pub view Trail() {
         style.top="{down(@altitude)}%"
       ></span>
       for camp in Camp.all {
-        <button
+        <Button
           class="plain camp-{camp.name}"
           style.left="{across(camp.altitude)}%"
           style.top="{down(camp.altitude)}%"
           aria-pressed={cook.destination == camp.altitude}
-          data-allow-double-press=""
           on.click={cook.head_for(camp.altitude)}
         >
           {camp.title}
           if meals.book.has_stamp(camp) { <span aria-hidden="true">" ✓"</span> }
-        </button>
+        </Button>
       }
     </div>
     <Slider
