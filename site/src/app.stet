@@ -8,26 +8,26 @@ import ./meals
 import ./pot/notebook { Notebook }
 import ./pot/pot { Pot }
 import ./presses
-import ./views/bowl { Tasting }
 import ./views/chart { Chart }
 import ./views/controls { Controls }
 import ./views/experiments { Experiments }
 import ./views/overlay { Overlay }
 import ./views/pages { NotebookPages }
 import ./views/stage { Stage }
+import ./views/tasting { Tasting }
 import ./views/tools
 
 // Cooked noodles can't be swapped for dry ones behind the cook's back. They only leave the pot by
 // the Serve button, and only the buttons that start afresh make a new pot.
 claim never uses Pot.take_noodles except [controls.Serve]
-claim never uses Pot.new except [tools.StartAgain, bowl.Onward, cook.warmed_pot]
+claim never uses Pot.new except [tools.StartAgain, tasting.Onward, cook.warmed_pot]
 
 // Noodles only come back by the tasting's button, and only serving writes in the notebook.
-claim never uses Pot.put_back except [bowl.PutBack]
+claim never uses Pot.put_back except [tasting.PutBack]
 claim never uses Notebook.record except [controls.Serve]
 
 // Only a tasting gives up a bowl that could go back.
-claim never uses Pot.empty_bowl except [bowl.Tasting]
+claim never uses Pot.empty_bowl except [tasting.Tasting]
 
 // The notebook only records a bowl that has just come out of the pot.
 claim before Notebook.record(_, recorded) { cook.take_bowl returned some(recorded) }

@@ -10,7 +10,7 @@ import ./pot/notebook { Bowl }
 import ./pot/pot { Pot }
 import ./pot/space
 import ./pot/spoon
-import ./pot/tasting
+import ./pot/texture { texture_of }
 import ./pot/water
 import ./scene/effects { Effects }
 
@@ -40,7 +40,7 @@ pub var history = History()
 var diary = Diary()
 
 pub live mood = @diary.mood(@pot)
-pub live texture = tasting.texture_of(@pot.noodles)
+pub live texture = texture_of(@pot.noodles)
 
 // The time that has passed and hasn't yet made up a whole tick.
 var spare_seconds = 0.0
@@ -77,14 +77,13 @@ pub fn add_noodles() { @pot.add_noodles() }
 
 pub fn take_bowl() -> Bowl? {
   claim if result is some(bowl) {
-    bowl.texture == tasting.texture_of(old @pot.noodles)
-      and bowl.journey.lowest == old @pot.journey.lowest
+    bowl.texture == texture_of(old @pot.noodles) and bowl.journey.lowest == old @pot.journey.lowest
   }
 
   // The camp that the pot names is the one that its bowl counts for.
   claim result?.camp() == (old @pot).camp()
 
-  Bowl { texture: try tasting.texture_of(@pot.take_noodles()), journey: @pot.journey }
+  Bowl { texture: try texture_of(@pot.take_noodles()), journey: @pot.journey }
 }
 
 pub fn put_back() { @pot.put_back() }

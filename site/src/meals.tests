@@ -89,12 +89,12 @@ test "clumped or scorched noodles aren't called ready or stamped, and read the s
 
   tab.click("Serve")
   expect text_of(tab, "dialog h2, dialog h2 + p") == "{title} | {remark}"
-  charred_strands = if title == "Scorched" { 11 } else { 0 }
-  expect tab.count(css("dialog .char")) == charred_strands
+  charred_noodles = if title == "Scorched" { 11 } else { 0 }
+  expect tab.count(css("dialog .char")) == charred_noodles
   expect tab.count(css(".stamp, .earned")) == 0
   tab.reload()
   expect text_of(tab, ".bowls strong").starts_with(title) and tab.count(css(".earned")) == 0
-  expect tab.count(css(".bowls .char")) == charred_strands
+  expect tab.count(css(".bowls .char")) == charred_noodles
 }
 
 test "a bundle that goes in on the mountain is timed from there, and the next camp is uphill" {

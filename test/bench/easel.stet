@@ -5,11 +5,11 @@ import ../pot/bubble { Bubble }
 import ../pot/burner { Burner }
 import ../pot/field
 import ../pot/flow { Flow }
+import ../pot/motion { Grain }
 import ../pot/mountain
 import ../pot/noodle { Noodle }
 import ../pot/space { Vector, vector }
 import ../pot/spoon { Spoon }
-import ../pot/strand { Grain }
 import ../pot/water { Water }
 import ../scene/contents
 import ../scene/marks

@@ -2,7 +2,7 @@
 import browser
 import storage
 import ../pot/notebook { Bowl }
-import ../views/bowl { Tasting }
+import ../views/tasting { Tasting }
 
 live samples = storage.slot("samples", List<Bowl>())
 

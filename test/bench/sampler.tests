@@ -2,7 +2,7 @@ import json
 import test_tabs { BrowserTab, css, wait }
 import ../helpers { open_camp }
 import ../pot/notebook { Journey }
-import ../pot/tasting { Texture, Verdict }
+import ../pot/texture { Texture, Verdict }
 
 with test_tabs
 

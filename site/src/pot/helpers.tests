@@ -1,9 +1,9 @@
 // Noodles that several files' tests need.
 import ./burner { Burner }
+import ./motion { Grain }
 import ./noodle { Noodle }
 import ./space { vector }
 import ./spoon { Spoon }
-import ./strand { Grain }
 import ./water { Water }
 
 // It's 30% done, and stands upright with the middle of its first segment stuck at (x, y).

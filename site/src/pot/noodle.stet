@@ -2,16 +2,16 @@
 // scorch there.
 import ./burner { Burner }
 import ./flow { Flow }
+import ./motion { Grain, Joint }
 import ./scorch { Scorch, scorched }
 import ./settling { Settled }
 import ./softness { Softness, softened }
 import ./space { Vector }
 import ./spoon { Spoon }
-import ./strand { Grain, Joint }
 import ./water { Water }
 
 pub const segments = 24
-pub const length = F64(segments) * strand.segment_length
+pub const length = F64(segments) * motion.segment_length
 
 pub type Segment = Int where 0 <= it < segments
 
@@ -83,7 +83,7 @@ pub spec fn scorched_fairly(before: Noodle, after: Noodle, burner: Burner) -> Bo
 pub fn Noodle.new(foot: Vector, direction: Vector, grain: Grain) -> Noodle {
   claim is_dry(result) and is_untouched(result)
 
-  step = direction * strand.segment_length
+  step = direction * motion.segment_length
   joints = List.filled_by(segments + 1, i => Joint { position: foot + step * F64(i) })
   Noodle {
     joints,
@@ -122,10 +122,10 @@ pub fn Noodle.cook(edit self, water: Water) {
 pub fn Noodle.drift(edit self, flow: Flow, spoon: Spoon) {
   claim @softness == old @softness
   claim if @stuck is some(segment) { identical(@middle_of(segment), old @middle_of(segment)) }
-  claim before strand.advance(_, given, _, _, _) { given == old @softness }
+  claim before motion.advance(_, given, _, _, _) { given == old @softness }
 
   for edit joint in @joints { joint.velocity = spoon.swept(joint.position, joint.velocity) }
-  strand.advance(edit @joints, @softness, @grain, flow, @stuck)
+  motion.advance(edit @joints, @softness, @grain, flow, @stuck)
 }
 
 // Gives it a tick against the bottom of the pot, where it may stick, scorch or be scraped free.

@@ -40,7 +40,7 @@ test "a soft noodle slumps to the floor at its full length, and cold water doesn
   expect noodle.joints.all(joint => joint.position.y > 190.0)
   for i in 0..segments {
     gap = (noodle.joints[i + 1].position - noodle.joints[i].position).length()
-    expect gap.is_near(strand.segment_length, 1.0)
+    expect gap.is_near(motion.segment_length, 1.0)
   }
 }
 

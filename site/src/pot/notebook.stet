@@ -1,7 +1,7 @@
 // The bowls that have been served, and the camps that they've earned a stamp for.
 import json { Json }
 import ./mountain { Altitude, Camp }
-import ./tasting { Texture }
+import ./texture { Texture }
 
 const most_bowls = 12
 

@@ -1,6 +1,7 @@
 import ./burner
+import ./texture { Doneness }
 
-fn bowl(doneness: tasting.Doneness, lowest: Altitude, highest: Altitude) -> Bowl {
+fn bowl(doneness: Doneness, lowest: Altitude, highest: Altitude) -> Bowl {
   Bowl {
     texture: Texture { mean: doneness, firmest: doneness },
     journey: Journey { lowest, highest, ticks: 1 },
@@ -18,7 +19,7 @@ test "a stamp takes al dente noodles, goes to the lowest camp, and outlasts its 
 }
 
 test "a bowl with a segment over 160% earns no stamp, and is saved as it was judged" {
-  softest = each<tasting.Doneness>(160, 161)
+  softest = each<Doneness>(160, 161)
   var notebook = Notebook()
   notebook.record(Bowl {
     texture: Texture { mean: 118, firmest: 87, softest },

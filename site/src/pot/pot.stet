@@ -4,13 +4,13 @@ import ./bubble { Bubble, Pop }
 import ./burner { Burner }
 import ./flow { Flow }
 import ./lid { Lid, Stones }
+import ./motion { Grain }
 import ./mountain { Altitude, Camp }
 import ./noodle { Noodle }
 import ./notebook { Journey }
 import ./space { Vector, vector }
 import ./spoon { Spoon }
-import ./strand { Grain }
-import ./tasting
+import ./texture { texture_of }
 import ./water { Water }
 
 const most_bubbles = 220
@@ -179,15 +179,13 @@ fn dry_noodle(leans_left: Bool, edit rng: Rng) -> Noodle {
 
 pub fn Pot.take_noodles(edit self) -> List<Noodle> {
   claim identical(result, old @noodles) and @noodles.is_empty()
-  claim if tasting.texture_of(result) is some(texture)
-      and texture.mean < 90
-      and texture.scorch < 100 {
+  claim if texture_of(result) is some(texture) and texture.mean < 90 and texture.scorch < 100 {
     identical(@in_bowl, result)
   } else {
     @in_bowl.is_empty()
   }
 
-  is_underdone = tasting.texture_of(@noodles) is some(texture) and texture.verdict().is_underdone()
+  is_underdone = texture_of(@noodles) is some(texture) and texture.verdict().is_underdone()
   @in_bowl = if is_underdone { @noodles } else { [] }
   replace(edit @noodles, [])
 }

@@ -5,6 +5,7 @@ import ./helpers { scorched_for, stuck_at }
 import ./scorch
 import ./softness
 import ./stir { Stir }
+import ./texture { Texture }
 import ./trouble
 import ./watch
 
@@ -157,10 +158,10 @@ test "half a minute of wild stirring doesn't stretch a noodle or upset the water
     hand = vector(rng.float() * space.width, rng.float() * space.depth)
     for _ in 0..12 { _ = pot.advance(hand) }
     expect pot.water.temperatures.values.all(temperature => 14.0 < temperature < 106.0)
-    for strand in pot.noodles {
+    for stirred in pot.noodles {
       gaps = List.filled_by(
         noodle.segments,
-        i => (strand.joints[i + 1].position - strand.joints[i].position).length(),
+        i => (stirred.joints[i + 1].position - stirred.joints[i].position).length(),
       )
       expect gaps.sum().is_near(noodle.length, 0.1 * noodle.length)
     }
@@ -237,16 +238,14 @@ fn lying(y: F64, ticks: Int, left: F64 = 100.0) -> Noodle {
   cooked
 }
 
-fn taste(pot: Pot) -> tasting.Texture {
-  tasting.texture_of(pot.noodles) else panic("the noodles have gone")
-}
+fn taste(pot: Pot) -> Texture { texture_of(pot.noodles) else panic("the noodles have gone") }
 
 fn reading(pot: Pot) -> Text {
   time = watch.shown(watch.seconds(pot.journey.ticks))
   "{taste(pot).verdict().title}, {taste(pot).mean}% at {time}"
 }
 
-fn shape_of(strand: Noodle) -> List<Vector> { strand.joints.map(joint => joint.position) }
+fn shape_of(noodle: Noodle) -> List<Vector> { noodle.joints.map(joint => joint.position) }
 
 test "after five minutes in the bowl, noodles come back as done as they were, and where they lay" {
   var pot = boiling(0, 70)
@@ -260,7 +259,7 @@ test "after five minutes in the bowl, noodles come back as done as they were, an
   emptied = copy pot
   pot.put_back()
   expect reading(pot) == "Chalky, 45% at 12:00"
-  expect pot.noodles.map(strand => strand.softness) == served.map(strand => strand.softness)
+  expect pot.noodles.map(noodle => noodle.softness) == served.map(noodle => noodle.softness)
   expect pot.noodles.map(shape_of) == served.map(shape_of)
   expect [0, 23].map(end => pot.noodles[13].softness[end] * 100 / softness.al_dente) == [10, 80]
   expect pot.water == emptied.water and pot.burner == emptied.burner and pot.lid == emptied.lid
@@ -291,13 +290,13 @@ test "noodles that were swirling come back at rest" {
   var pot = boiling(0, 70)
   pot.add_noodles()
   drag(edit pot, vector(400.0, 200.0), vector(40.0, 200.0))
-  expect pot.take_noodles().any(strand => strand.joints[0].velocity.length() > 1.0)
+  expect pot.take_noodles().any(noodle => noodle.joints[0].velocity.length() > 1.0)
   pot.put_back()
-  expect pot.noodles.count(strand => strand.joints.all(it => it.velocity.length() == 0.0)) == 14
+  expect pot.noodles.count(noodle => noodle.joints.all(it => it.velocity.length() == 0.0)) == 14
 }
 
 test "only an underdone bowl can be put back" {
-  (strand, verdict, returned) = each(
+  (noodle, verdict, returned) = each(
     (lying(100.0, 0), "crunchy", 14),
     (lying(100.0, 1295), "chalky", 14),
     (lying(100.0, 1296), "al_dente", 0),
@@ -307,7 +306,7 @@ test "only an underdone bowl can be put back" {
   )
 
   var pot = Pot(0, Burner {}, water.cold, 1)
-  pot.noodles = List.filled(14, strand)
+  pot.noodles = List.filled(14, noodle)
   expect taste(pot).verdict().name == verdict
   _ = pot.take_noodles()
   pot.put_back()

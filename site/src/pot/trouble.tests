@@ -1,7 +1,7 @@
 import ./helpers { scorched_for, stuck_at }
 import ./space { vector }
 import ./spoon { Spoon }
-import ./tasting { Texture, texture_of }
+import ./texture { Texture, texture_of }
 
 const lit = Burner { flame: 100, place: 50 }
 

@@ -1,14 +1,14 @@
 // A picture of a bowl, whose noodles look as done, as clumped and as scorched as they are.
 import math { pi }
 import ../pot/space { Vector, vector }
-import ../pot/tasting { Texture }
+import ../pot/texture { Texture }
 import ../scene/color
 
 pub view BowlPicture(texture: Texture) {
   live doneness = F64(texture.mean) / 100.0
   live is_scorched = texture.verdict() == :scorched
   live shade = color.of_scorched_noodle(@doneness, if @is_scorched { 0.32 } else { 0.0 })
-  live heap = List.filled_by(11, i => strand(i, texture))
+  live heap = List.filled_by(11, i => noodle_points(i, texture))
 
   <svg class="bowl" viewBox="0 0 120 96" aria-hidden="true">
     <ellipse cx="60" cy="91" rx="34" ry="3.5" fill="#00000022"/>
@@ -42,7 +42,7 @@ pub view BowlPicture(texture: Texture) {
   </svg>
 }
 
-fn strand(number: Int, texture: Texture) -> Text {
+fn noodle_points(number: Int, texture: Texture) -> Text {
   doneness = F64(texture.mean) / 100.0
   points = if texture.verdict_on_doneness() == :crunchy {
     stick(F64(number), doneness)

@@ -3,7 +3,7 @@ import ../helpers { open_camp, text_of }
 import ../pot/burner { Burner }
 import ../pot/mountain { Camp }
 import ../pot/pot { Pot }
-import ../pot/tasting
+import ../pot/texture { texture_of }
 
 // How far a line strays from the straight one between its ends, as a share of its length.
 fn bend(points: [Vector]) -> F64 {
@@ -34,7 +34,7 @@ test "noodles that have slumped in the pot aren't served as straight sticks" wit
 }
 
 fn bend_in_bowl(texture: Texture) -> F64 {
-  List.filled_by(11, i => bend(points_in(strand(i, texture)))).min() else panic("no noodles")
+  List.filled_by(11, i => bend(points_in(noodle_points(i, texture)))).min() else panic("no noodles")
 }
 
 fn bend_in_pot(pot: Pot) -> F64 {
@@ -50,7 +50,7 @@ test "whenever they're served, the noodles look at least half as bent as they we
   pot.add_noodles()
   while done < 25 {
     for _ in 0..10 { _ = pot.advance(none) }
-    texture = tasting.texture_of(pot.noodles) else panic("the noodles have gone")
+    texture = texture_of(pot.noodles) else panic("the noodles have gone")
     done = texture.mean
 
     // Even a dry stick bows by a hundredth, as it leans on the wall.
@@ -70,7 +70,7 @@ test "only dry noodles are drawn straight, and none that's a tenth done looks at
 
 fn width_of_heap(texture: Texture) -> F64 {
   across = List
-    .filled_by(11, i => points_in(strand(i, texture)))
+    .filled_by(11, i => points_in(noodle_points(i, texture)))
     .flat_map(points => points.map(point => point.x))
     .sorted()
   across[across.size - 1] - across[0]

@@ -5,7 +5,7 @@ import ../hands
 import ../meals
 import ../pot/burner { Percent }
 import ../pot/mountain { camp_reached }
-import ../pot/tasting { Texture, least_al_dente, most_al_dente }
+import ../pot/texture { Texture, least_al_dente, most_al_dente }
 import ../pot/watch
 import ./lid_controls { LidControls }
 import ./pressable { Button }

@@ -1,8 +1,8 @@
 // The notebook's pages: a stamp for each camp, and the latest bowls.
 import ../meals
 import ../pot/mountain { Camp, boiling_point }
-import ./bowl { summary }
 import ./bowl_picture { BowlPicture }
+import ./tasting { summary }
 
 pub view NotebookPages() {
   <section class="notebook" aria-label="Notebook">

@@ -1,4 +1,4 @@
-// The verdict on a bowl that has just been served.
+// The dialog that gives the verdict on a bowl that has just been served, and the ways out of it.
 import widgets/dialog
 import ../meals
 import ../pot/mountain { Camp, camp_reached }

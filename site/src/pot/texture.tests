@@ -1,10 +1,10 @@
 import ./burner { Burner }
 import ./helpers { scorched_for }
+import ./motion { Grain }
 import ./mountain { Camp }
 import ./pot { Pot }
 import ./space { vector }
 import ./stir { Stir }
-import ./strand { Grain }
 import ./water { Water }
 
 // It lies level, at this depth, in water at 100 °C.

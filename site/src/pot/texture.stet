@@ -1,4 +1,4 @@
-// What the cook makes of a batch of noodles.
+// The figures for a batch of noodles, and the cook's verdict on them.
 import json { Json }
 import ./burner { Percent }
 import ./noodle { Noodle }
@@ -50,22 +50,22 @@ pub fn texture_of(noodles: [Noodle]) -> Texture? {
 
   // No segment is firmer than the firmest that's reported, so a hard tip can't pass as al dente.
   claim if result is some(texture) {
-    every strand in noodles {
-      every soft in strand.softness { soft * 100 >= texture.firmest * softness.al_dente }
+    every noodle in noodles {
+      every soft in noodle.softness { soft * 100 >= texture.firmest * softness.al_dente }
     }
   }
 
   // Nothing that's called al dente has a firm or a mushy segment in it.
   claim if result is some(texture) and texture.verdict() == :al_dente {
-    every strand in noodles {
-      every soft in strand.softness { 70 <= soft * 100 / softness.al_dente <= 160 }
+    every noodle in noodles {
+      every soft in noodle.softness { 70 <= soft * 100 / softness.al_dente <= 160 }
     }
   }
 
   // Nor has it a stuck noodle or a burnt segment, so no such bowl can earn a stamp.
   claim if result is some(texture) and texture.verdict() == :al_dente {
-    every strand in noodles {
-      strand.stuck is none and every burn in strand.scorch { burn < scorch.burnt }
+    every noodle in noodles {
+      noodle.stuck is none and every burn in noodle.scorch { burn < scorch.burnt }
     }
   }
 
