@@ -83,15 +83,22 @@ pub fn take_bowl() -> Bowl? {
   // The camp that the pot names is the one that its bowl counts for.
   claim result?.camp() == (old @pot).camp()
 
-  Bowl { texture: try texture_of(@pot.take_noodles()), journey: @pot.journey }
+  @pot.serve()
+  @pot.served?.bowl
 }
 
 pub fn put_back() { @pot.put_back() }
 
-pub fn empty_bowl() { @pot.empty_bowl() }
+pub fn empty_bowl() {
+  claim @pot.served is none
+
+  @pot.empty_bowl()
+}
 
 // Starts again with cold water and dry noodles. The burner and the stones stay as they were.
 pub fn set_up_at(altitude: Altitude) {
+  claim @pot.served is none
+
   stones = @pot.lid.stones
   @pot = Pot(altitude, @pot.burner, water.cold, Random.below(1_000_000))
   @pot.set_stones(stones)

@@ -2,13 +2,13 @@
 import storage
 import ./cook
 import ./pot/mountain { Camp }
-import ./pot/notebook { Bowl, Notebook }
+import ./pot/notebook { Notebook }
 
 live saved = storage.slot("notebook", Notebook())
 pub live book = @saved.value
 
-// The bowl that's being shown to the cook.
-pub var served: Bowl? = none
+// The bowl that the cook is tasting.
+pub live served = cook.pot.served?.bowl
 
 // The first camp without a stamp, looking uphill from here and then from the bottom.
 pub live next_camp = Camp.all
@@ -18,22 +18,4 @@ pub live next_camp = Camp.all
 pub fn serve() {
   bowl = cook.take_bowl() else return
   @saved.change(it => it.record(bowl))
-  @served = bowl
-}
-
-pub fn clear_away() {
-  claim cook.pot.in_bowl.is_empty()
-
-  cook.empty_bowl()
-  @served = none
-}
-
-pub fn put_back() {
-  cook.put_back()
-  clear_away()
-}
-
-pub fn cook_at(camp: Camp) {
-  clear_away()
-  cook.set_up_at(camp.altitude)
 }

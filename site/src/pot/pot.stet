@@ -7,7 +7,7 @@ import ./lid { Lid, Stones }
 import ./motion { Grain }
 import ./mountain { Altitude, Camp }
 import ./noodle { Noodle }
-import ./notebook { Journey }
+import ./notebook { Bowl, Journey }
 import ./space { Vector, vector }
 import ./spoon { Spoon }
 import ./texture { texture_of }
@@ -19,7 +19,10 @@ const noodles_in_a_bundle = 14
 // The push that a bursting bubble adds under the lid, for each square unit of its radius.
 const steam_in_a_bubble = 220.0
 
-// `in_bowl` has the noodles that were last taken out, for as long as they may be put back.
+// A batch that has come out of the pot, and how it was judged then. The pot's own journey goes on.
+pub data Serving { noodles: List<Noodle>, bowl: Bowl }
+
+// `served` lasts until the bowl is emptied or put back, and the page shows its tasting for as long.
 pub type Pot {
   pub readonly altitude: Altitude,
   pub readonly burner: Burner,
@@ -28,7 +31,7 @@ pub type Pot {
   pub readonly bubbles: List<Bubble>,
   pub readonly lid: Lid,
   pub readonly noodles: List<Noodle>,
-  pub readonly in_bowl: List<Noodle>,
+  pub readonly served: Serving?,
   pub readonly journey: Journey,
   pub readonly spoon: Spoon,
   rng: Rng,
@@ -37,31 +40,29 @@ pub type Pot {
   claim @noodles.is_empty() or @noodles.size == 14
 
   // A batch is in the pot or in the bowl, and never in both.
-  claim @in_bowl.is_empty() or (@in_bowl.size == 14 and @noodles.is_empty())
+  claim if @served is some(serving) { serving.noodles.size == 14 and @noodles.is_empty() }
 
   // Only serving fills the bowl, and nothing happens to noodles while they're in it.
-  claim every method except [take_noodles] {
-    @in_bowl.is_empty() or identical(@in_bowl, old @in_bowl)
-  }
+  claim every method except [serve] { @served is none or identical(@served, old @served) }
 
-  claim every method except [add_noodles, take_noodles, put_back, empty_bowl] {
-    @in_bowl.size == old @in_bowl.size
+  claim every method except [add_noodles, serve, put_back, empty_bowl] {
+    identical(@served, old @served)
   }
 
   // The brief's three rules hold across everything that can be done to a pot.
   claim every method { bubbles_grew_fairly(old self, self) }
   claim every method { lid.lifted_fairly(old @lid, @lid) }
-  claim every method except [add_noodles, take_noodles, put_back] {
+  claim every method except [add_noodles, serve, put_back] {
     noodles_aged_fairly(old @noodles, @noodles)
   }
 
   // Noodles soften by the heat that they feel as time passes, and in no other way.
-  claim every method except [add_noodles, take_noodles, put_back, advance] {
+  claim every method except [add_noodles, serve, put_back, advance] {
     every i in 0..@noodles.size { @noodles[i].softness == old @noodles[i].softness }
   }
 
   // Only time moves, sticks, frees or scorches a noodle, and `advance` says how it may.
-  claim every method except [add_noodles, take_noodles, put_back, advance] {
+  claim every method except [add_noodles, serve, put_back, advance] {
     identical(@noodles, old @noodles)
   }
 
@@ -106,7 +107,7 @@ pub data Events { pops: List<Pop>, has_clanked: Bool }
 pub fn Pot.new(altitude: Altitude, burner: Burner, temperature: F64, seed: Int) -> Pot {
   // The rules compare a pot with its past, so it mustn't start with anything that it hasn't earned.
   claim result.noodles.is_empty() and every bubble in result.bubbles { bubble.radius == 0.0 }
-  claim result.in_bowl.is_empty()
+  claim result.served is none
   claim result.lid.left == 0 and result.lid.right == 0 and result.lid.push == 0
 
   Pot {
@@ -117,7 +118,7 @@ pub fn Pot.new(altitude: Altitude, burner: Burner, temperature: F64, seed: Int) 
     bubbles: List.filled(most_bubbles, Bubble()),
     lid: Lid(),
     noodles: [],
-    in_bowl: [],
+    served: none,
     journey: Journey(altitude),
     spoon: Spoon {},
     rng: random.new(seed),
@@ -160,7 +161,7 @@ pub fn Pot.add_noodles(edit self) {
   }
 
   if not @noodles.is_empty() { return }
-  @in_bowl.clear()
+  @served = none
   for i in 0..noodles_in_a_bundle { @noodles.push(dry_noodle(i % 2 == 0, edit @rng)) }
   @journey = Journey(@altitude)
 }
@@ -177,42 +178,47 @@ fn dry_noodle(leans_left: Bool, edit rng: Rng) -> Noodle {
   Noodle(foot, direction, grain)
 }
 
-pub fn Pot.take_noodles(edit self) -> List<Noodle> {
-  claim identical(result, old @noodles) and @noodles.is_empty()
-  claim if texture_of(result) is some(texture) and texture.mean < 90 and texture.scorch < 100 {
-    identical(@in_bowl, result)
-  } else {
-    @in_bowl.is_empty()
+pub fn Pot.serve(edit self) {
+  claim @noodles.is_empty() and (@served is none) == old @noodles.is_empty()
+  claim if @served is some(serving) {
+    identical(serving.noodles, old @noodles)
+      and serving.bowl.texture == texture_of(old @noodles)
+      and serving.bowl.journey == old @journey
   }
 
-  is_underdone = texture_of(@noodles) is some(texture) and texture.verdict().is_underdone()
-  @in_bowl = if is_underdone { @noodles } else { [] }
-  replace(edit @noodles, [])
+  noodles = replace(edit @noodles, [])
+  @served = match texture_of(noodles) {
+    some(texture) => Serving { noodles, bowl: Bowl { texture, journey: @journey } }
+    none => none
+  }
 }
 
 // They're the same batch, so they keep their scorches and their journey.
 pub fn Pot.put_back(edit self) {
-  claim if old @noodles.is_empty() {
-    @noodles.size == old @in_bowl.size
-      and every i in 0..@noodles.size { noodle.came_back(old @in_bowl[i], @noodles[i]) }
+  claim if old @served is some(serving)
+      and serving.bowl.texture.mean < 90
+      and serving.bowl.texture.scorch < 100 {
+    @served is none
+      and @noodles.size == 14
+      and every i in 0..14 { noodle.came_back(serving.noodles[i], @noodles[i]) }
   } else {
     identical(self, old self)
   }
 
-  // The bowl can't go back again, and the water, the burner, the lid and the journey are left
-  // alone.
-  claim @in_bowl.is_empty()
-  claim identical(self, Pot { ..old self, noodles: @noodles, in_bowl: @in_bowl })
+  // The water, the burner, the lid and the journey are left alone.
+  claim identical(self, Pot { ..old self, noodles: @noodles, served: @served })
 
-  if not @noodles.is_empty() { return }
-  @noodles = replace(edit @in_bowl, [])
+  serving = @served else return
+  if not serving.bowl.texture.verdict().is_underdone() { return }
+  @noodles = serving.noodles
+  @served = none
   for edit returned in @noodles { returned.loosen() }
 }
 
 pub fn Pot.empty_bowl(edit self) {
-  claim @in_bowl.is_empty()
+  claim @served is none
 
-  @in_bowl.clear()
+  @served = none
 }
 
 // Moves everything on by a tick. `hand` is where the cook is holding the spoon, if anywhere.

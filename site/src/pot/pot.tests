@@ -113,14 +113,7 @@ test "a second bundle doesn't go in on top of the first" {
   expect pot.noodles == before and before.size == 14
 }
 
-type Move =
-  | carry(Altitude)
-  | set_burner(Burner)
-  | stir(i16, i16)
-  | splash
-  | add
-  | take_out
-  | put_back
+type Move = carry(Altitude) | set_burner(Burner) | stir(i16, i16) | splash | add | serve | put_back
 
 fn is_inside(point: Vector) -> Bool {
   0.0 <= point.x <= space.width and space.rim <= point.y <= space.depth
@@ -138,7 +131,7 @@ test "whatever the cook does, everything stays in the pot and at a sane heat" (m
       :stir(x, y) => hand = vector(F64(x), F64(y))
       :splash => pot.splash()
       :add => pot.add_noodles()
-      :take_out => _ = pot.take_noodles()
+      :serve => pot.serve()
       :put_back => pot.put_back()
     }
 
@@ -211,6 +204,8 @@ test "a noodle right beside the spoon stays stuck while that's resting or held s
   expect stuck_places(pot).is_empty()
 }
 
+fn in_bowl(pot: Pot) -> List<Noodle> { pot.served?.noodles else panic("nothing was served") }
+
 test "a stuck segment scorches in four minutes, by the sea and on the summit alike" {
   var pot = boiling(each<Altitude>(0, mountain.summit), 100)
   pot.noodles = List.filled(14, stuck_at(224.0, 230.0))
@@ -220,7 +215,8 @@ test "a stuck segment scorches in four minutes, by the sea and on the summit ali
   }
 
   // They come out whole, and the next batch starts free and unscorched.
-  expect pot.take_noodles().count(noodle => noodle.softness.size == 24) == 14
+  pot.serve()
+  expect in_bowl(pot).count(noodle => noodle.softness.size == 24) == 14
   pot.add_noodles()
   expect pot.noodles.count(noodle => noodle.stuck is none and noodle.scorch.max() == 0) == 14
 }
@@ -254,7 +250,8 @@ test "after five minutes in the bowl, noodles come back as done as they were, an
   pot.journey.ticks = 12 * watch.ticks_a_minute
   expect reading(pot) == "Chalky, 45% at 12:00"
 
-  served = pot.take_noodles()
+  pot.serve()
+  served = in_bowl(pot)
   _ = run(edit pot, 15)
   emptied = copy pot
   pot.put_back()
@@ -277,7 +274,7 @@ test "noodles that are put back are free, and have their whole two minutes befor
   pot.noodles = List.filled_by(14, i => if i < 3 { stuck_at(224.0, 230.0) } else { settling })
   expect taste(pot).verdict() == :chalky and taste(pot).stuck == 3
 
-  _ = pot.take_noodles()
+  pot.serve()
   pot.put_back()
   expect taste(pot).stuck == 0 and trouble.worst(pot.noodles, pot.burner) is none
   for _ in 0..119 * 3 { _ = pot.advance(none) }
@@ -290,7 +287,8 @@ test "noodles that were swirling come back at rest" {
   var pot = boiling(0, 70)
   pot.add_noodles()
   drag(edit pot, vector(400.0, 200.0), vector(40.0, 200.0))
-  expect pot.take_noodles().any(noodle => noodle.joints[0].velocity.length() > 1.0)
+  pot.serve()
+  expect in_bowl(pot).any(noodle => noodle.joints[0].velocity.length() > 1.0)
   pot.put_back()
   expect pot.noodles.count(noodle => noodle.joints.all(it => it.velocity.length() == 0.0)) == 14
 }
@@ -308,7 +306,7 @@ test "only an underdone bowl can be put back" {
   var pot = Pot(0, Burner {}, water.cold, 1)
   pot.noodles = List.filled(14, noodle)
   expect taste(pot).verdict().name == verdict
-  _ = pot.take_noodles()
+  pot.serve()
   pot.put_back()
   expect pot.noodles.size == returned
 }
@@ -316,7 +314,7 @@ test "only an underdone bowl can be put back" {
 test "a bowl goes back once at most, and not once it's been emptied or a new bundle has gone in" {
   var pot = boiling(0, 70)
   pot.noodles = List.filled(14, lying(100.0, 720))
-  _ = pot.take_noodles()
+  pot.serve()
   match each("put back", "emptied", "replaced") {
     "put back" => pot.put_back()
     "emptied" => pot.empty_bowl()
@@ -326,13 +324,13 @@ test "a bowl goes back once at most, and not once it's been emptied or a new bun
   _ = run(edit pot, 1)
   before = copy pot.noodles
   pot.put_back()
-  expect pot.noodles == before and pot.in_bowl.is_empty()
+  expect pot.noodles == before and pot.served is none
 }
 
 test "putting noodles back doesn't wash off a scorch" {
   var pot = boiling(0, 70)
   pot.noodles = List.filled(14, scorched_for(288))
-  _ = pot.take_noodles()
+  pot.serve()
   pot.put_back()
   expect taste(pot).stuck == 0 and taste(pot).scorch == 40
 }
@@ -341,7 +339,7 @@ test "a batch that's put back still counts for the lowest place that it has been
   (cooked_at, in_bowl_at, put_back_at) = each((0, 8849, 8849), (8849, 0, 8849), (8849, 8849, 0))
   var pot = Pot(cooked_at, Burner {}, water.cold, 1)
   pot.add_noodles()
-  _ = pot.take_noodles()
+  pot.serve()
   pot.carry_to(in_bowl_at)
   pot.carry_to(put_back_at)
   pot.put_back()

@@ -1,5 +1,6 @@
 // The dialog that gives the verdict on a bowl that has just been served, and the ways out of it.
 import widgets/dialog
+import ../cook
 import ../meals
 import ../pot/mountain { Camp, camp_reached }
 import ../pot/notebook { Bowl, Journey }
@@ -65,11 +66,14 @@ view PutBack() {
   // The notebook lives in the browser's storage, so this can't change it.
   claim never uses Storage
 
-  <button autofocus on.click={close(:stir, () => meals.put_back())}>"Put them back"</button>
+  <button autofocus on.click={close(:stir, () => cook.put_back())}>"Put them back"</button>
 }
 
 view Onward(camp: Camp, is_again: Bool) {
-  <button class="primary" on.click={close(:serve, () => meals.cook_at(camp))}>
+  // A new pot closes the tasting too, so it keeps the rule that app.stet has for the other ways.
+  claim before cook.set_up_at(_) { presses.ignore_repeat called }
+
+  <button class="primary" on.click={close(:serve, () => cook.set_up_at(camp.altitude))}>
     if is_again { "Try again" } else { "Next: {camp.title}" }
   </button>
 }
@@ -80,7 +84,7 @@ fn keep_focus(event: PointerEvent) {
 }
 
 // The focus can't go back to Serve, which is disabled while the pot is empty.
-fn give_up() { close(:add_noodles, () => meals.clear_away()) }
+fn give_up() { close(:add_noodles, () => cook.empty_bowl()) }
 
 // Every way of closing a tasting comes through here. `next` is where the focus goes.
 fn close(next: FocusTarget, dispose_of_bowl: fn()) {
