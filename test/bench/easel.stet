@@ -19,6 +19,9 @@ import ../scene/paint { Pen }
 const zoom = 4.0
 const half_view = 25.0
 
+// The ticks in a minute on the cook's watch.
+const minute = 180
+
 const ink = "#000"
 const origin = vector(0.0, 0.0)
 
@@ -66,15 +69,15 @@ fn draw_shape(canvas: HTMLCanvasElement, shape: Shape) {
   }
 }
 
-// A noodle lies on the floor and sticks by its first segment, which is over the middle of the
+// A half-cooked noodle lies on the floor and sticks by its first segment, which is over the middle of the
 // flame.
 fn draw_scorch(canvas: HTMLCanvasElement, minutes: Int, is_freed: Bool) {
   place = vector(56.0, 230.0)
   var lying = Noodle(place - vector(7.5, 0.0), vector(1.0, 0.0), Grain { floor: 0.0, wave: 0.0 })
-  for _ in 0..720 { lying.cook(Water(100.0)) }
+  for _ in 0..4 * minute { lying.cook(Water(100.0)) }
   while lying.stuck is none { lying.settle(Burner { flame: 0 }, Spoon {}) }
   for _ in 0..minutes {
-    for _ in 0..180 { lying.settle(Burner { flame: 100, place: 0 }, Spoon {}) }
+    for _ in 0..minute { lying.settle(Burner { flame: 100, place: 0 }, Spoon {}) }
   }
 
   if is_freed {

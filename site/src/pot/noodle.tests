@@ -1,4 +1,5 @@
 import ./field
+import ./helpers { cooked, full_flame, lie, minute, no_flame, second, time_to_cook }
 import ./space { vector }
 
 // It stands on the floor, and leans on the right wall with its tip out of the water.
@@ -62,8 +63,7 @@ test "each segment softens by the heat at its own middle" {
     water.temperatures.values[i] = 40.05 + 1.6 * F64(i % field.columns)
   }
 
-  var noodle = Noodle(vector(0.0, 100.0), vector(1.0, 0.0), Grain { floor: 0.0, wave: 0.0 })
-  noodle.cook(water)
+  noodle = cooked(1, foot: vector(0.0, 100.0), water: water)
 
   // The middles are at 41.55, 44.55, 47.55 °C and so on. A tick adds the square of the tenths of a
   // degree above 45 °C, and nothing counts past 100 °C.
@@ -71,27 +71,16 @@ test "each segment softens by the heat at its own middle" {
   expect noodle.softness[18..21] == [505 * 505, 535 * 535, 550 * 550]
 }
 
-const no_flame = Burner { flame: 0 }
-const full_flame = Burner { flame: 100, place: 50 }
-
-// At 100 °C, 432 ticks make it just 30% done.
-fn cooked(foot: Vector, direction: Vector, ticks: Int = 432) -> Noodle {
-  var noodle = Noodle(foot, direction, Grain { floor: 0.0, wave: 0.0 })
-  water = Water(100.0)
-  for _ in 0..ticks { noodle.cook(water) }
-  noodle
-}
+// It's just done enough to stick.
+const soft_enough = time_to_cook(30)
 
 // Its first two segments are in the lowest sixth of the water.
-fn upright_at(x: F64) -> Noodle { cooked(vector(x, 237.0), vector(0.0, -1.0)) }
-
-// Leaves it lying where it is for some seconds on the cook's watch.
-fn lie(edit noodle: Noodle, burner: Burner, seconds: Int) {
-  for _ in 0..seconds * 3 { noodle.settle(burner, Spoon {}) }
+fn upright_at(x: F64) -> Noodle {
+  cooked(soft_enough, foot: vector(x, 237.0), direction: vector(0.0, -1.0))
 }
 
-fn expect_to_stick_after(edit noodle: Noodle, burner: Burner, seconds: Int) {
-  for _ in 0..seconds * 3 {
+fn expect_to_stick_after(edit noodle: Noodle, burner: Burner, ticks: Int) {
+  for _ in 0..ticks {
     expect noodle.stuck is none
     noodle.settle(burner, Spoon {})
   }
@@ -115,28 +104,32 @@ test "a segment sticks after two minutes, or after one above any part of a lit f
   )
 
   var noodle = upright_at(x)
-  expect_to_stick_after(edit noodle, burner, seconds)
+  expect_to_stick_after(edit noodle, burner, seconds * second)
 }
 
 test "with 30 seconds above the flame and the rest away from it, a segment sticks at 1:30" {
   var noodle = upright_at(224.0)
-  lie(edit noodle, full_flame, 30)
-  expect_to_stick_after(edit noodle, Burner { flame: 100, place: 100 }, 60)
+  lie(edit noodle, full_flame, 30 * second)
+  expect_to_stick_after(edit noodle, Burner { flame: 100, place: 100 }, minute)
 }
 
 test "a segment that rises out of the lowest sixth at 1:50 needs two whole minutes again" {
   var noodle = upright_at(20.0)
-  lie(edit noodle, full_flame, 110)
+  lie(edit noodle, full_flame, 110 * second)
   for edit joint in noodle.joints { joint.position.y -= 30.0 }
   noodle.settle(full_flame, Spoon {})
   for edit joint in noodle.joints { joint.position.y += 30.0 }
-  expect_to_stick_after(edit noodle, full_flame, 120)
+  expect_to_stick_after(edit noodle, full_flame, 2 * minute)
 }
 
 test "a segment that stays at 29%, or just above the lowest sixth, never sticks" {
-  (y, ticks, sticks) = each((200.0, 432, true), (237.0, 431, false), (199.9, 2000, false))
-  var noodle = cooked(vector(10.0, y), vector(1.0, 0.0), ticks: ticks)
-  lie(edit noodle, full_flame, 600)
+  (y, ticks, sticks) = each(
+    (200.0, soft_enough, true),
+    (237.0, soft_enough - 1, false),
+    (199.9, time_to_cook(139), false),
+  )
+  var noodle = cooked(ticks, foot: vector(10.0, y))
+  lie(edit noodle, full_flame, 10 * minute)
   expect (noodle.stuck is not none) == sticks
 }
 
@@ -145,30 +138,34 @@ test "of the segments that qualify together, the deepest sticks, and then the fi
   (slope, burner, segment) =
     each((0.0, no_flame, 0), (0.05, no_flame, 23), (0.0, full_flame, 10), (0.05, full_flame, 18))
 
-  var noodle = cooked(vector(10.0, 210.0), vector(1.0, slope).normalize_or_zero())
-  lie(edit noodle, burner, 600)
+  var noodle = cooked(
+    soft_enough,
+    foot: vector(10.0, 210.0),
+    direction: vector(1.0, slope).normalize_or_zero(),
+  )
+  lie(edit noodle, burner, 10 * minute)
   expect (noodle.stuck else -1) == segment
 }
 
 test "the spoon restarts the two minutes of the segments that it sweeps, and of no others" {
-  var lying = cooked(vector(10.0, 230.0), vector(1.0, 0.0)), upright = upright_at(20.0)
-  lie(edit lying, no_flame, 110)
+  var lying = cooked(soft_enough, foot: vector(10.0, 230.0)), upright = upright_at(20.0)
+  lie(edit lying, no_flame, 110 * second)
   scrape(edit lying, 0)
-  lie(edit lying, no_flame, 10)
+  lie(edit lying, no_flame, 10 * second)
   expect lying.stuck == 3
 
-  lie(edit upright, no_flame, 110)
+  lie(edit upright, no_flame, 110 * second)
   scrape(edit upright, 0)
-  expect_to_stick_after(edit upright, no_flame, 120)
+  expect_to_stick_after(edit upright, no_flame, 2 * minute)
 }
 
 test "a noodle is only freed at its stuck segment, and then all its counts restart" {
-  var noodle = cooked(vector(10.0, 230.0), vector(1.0, 0.0))
-  lie(edit noodle, no_flame, 120)
+  var noodle = cooked(soft_enough, foot: vector(10.0, 230.0))
+  lie(edit noodle, no_flame, 2 * minute)
   scrape(edit noodle, 3)
   expect noodle.stuck == 0
   scrape(edit noodle, 2)
-  expect_to_stick_after(edit noodle, no_flame, 120)
+  expect_to_stick_after(edit noodle, no_flame, 2 * minute)
 }
 
 fn is_scorched_by(noodle: Noodle, share: F64) -> Bool {
@@ -187,22 +184,22 @@ test "a stuck segment scorches in proportion to the flame's heat below it, up to
   )
 
   var noodle = upright_at(x)
-  expect_to_stick_after(edit noodle, no_flame, 120)
-  lie(edit noodle, burner, seconds)
+  expect_to_stick_after(edit noodle, no_flame, 2 * minute)
+  lie(edit noodle, burner, seconds * second)
   expect is_scorched_by(noodle, share)
 }
 
 test "a scorch stops when the flame or the segment leaves, and goes on from there later" {
   var noodle = upright_at(224.0)
-  lie(edit noodle, full_flame, 60 + 96)
-  lie(edit noodle, no_flame, 60)
-  lie(edit noodle, Burner { flame: 100, place: 0 }, 60)
+  lie(edit noodle, full_flame, minute + 96 * second)
+  lie(edit noodle, no_flame, minute)
+  lie(edit noodle, Burner { flame: 100, place: 0 }, minute)
   scrape(edit noodle, 0)
-  expect_to_stick_after(edit noodle, full_flame, 60)
+  expect_to_stick_after(edit noodle, full_flame, minute)
   expect is_scorched_by(noodle, 0.4)
 
-  lie(edit noodle, full_flame, 143)
+  lie(edit noodle, full_flame, 143 * second)
   expect noodle.scorch[0] < scorch.burnt
-  lie(edit noodle, full_flame, 1)
+  lie(edit noodle, full_flame, second)
   expect is_scorched_by(noodle, 1.0)
 }

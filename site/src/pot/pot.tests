@@ -1,16 +1,19 @@
 import random
 import ./burner { Percent }
 import ./field
-import ./helpers { scorched_for, stuck_at }
+import ./helpers {
+  cooked, lie, minute, no_flame, scorched_for, second, stuck_at, taste, time_to_cook,
+  time_to_scorch,
+}
 import ./scorch
 import ./softness
 import ./stir { Stir }
-import ./texture { Texture }
 import ./trouble
 import ./watch
 
 data Tally { bursts: Int = 0, collapses: Int = 0, clanks: Int = 0 }
 
+// These are real seconds, and three of them make a minute on the cook's watch.
 fn run(edit pot: Pot, seconds: Int) -> Tally {
   var tally = Tally {}
   for _ in 0..seconds * space.ticks_a_second {
@@ -189,7 +192,7 @@ test "stuck noodles outlast a splash, a climb and a shallow stir, until the spoo
 
   var stir = Stir()
   stir.start()
-  for _ in 0..270 { _ = pot.advance(stir.next_goal()) }
+  for _ in 0..90 * second { _ = pot.advance(stir.next_goal()) }
   expect stuck_places(pot).is_empty()
 }
 
@@ -221,20 +224,16 @@ test "a stuck segment scorches in four minutes, by the sea and on the summit ali
   expect pot.noodles.count(noodle => noodle.stuck is none and noodle.scorch.max() == 0) == 14
 }
 
-// It lies level, this far down, and is cooked in water that's `left` degrees at its first two
-// segments and 100 °C from its fourth on.
-fn lying(y: F64, ticks: Int, left: F64 = 100.0) -> Noodle {
+// It's at this temperature round a level noodle's first two segments, and at 100 °C from its fourth
+// on.
+fn cooler_on_the_left(temperature: F64) -> Water {
   var water = Water(100.0)
   for i in 0..field.nodes {
-    if i % field.columns <= 5 { water.temperatures.values[i] = left }
+    if i % field.columns <= 5 { water.temperatures.values[i] = temperature }
   }
 
-  var cooked = Noodle(vector(10.0, y), vector(1.0, 0.0), Grain { floor: 0.0, wave: 0.0 })
-  for _ in 0..ticks { cooked.cook(water) }
-  cooked
+  water
 }
-
-fn taste(pot: Pot) -> Texture { texture_of(pot.noodles) else panic("the noodles have gone") }
 
 fn reading(pot: Pot) -> Text {
   time = watch.shown(watch.seconds(pot.journey.ticks))
@@ -245,9 +244,12 @@ fn shape_of(noodle: Noodle) -> List<Vector> { noodle.joints.map(joint => joint.p
 
 test "after five minutes in the bowl, noodles come back as done as they were, and where they lay" {
   var pot = boiling(0, 70)
-  pot.noodles = List.filled_by(13, i => lying(20.0 + 10.0 * F64(i), 620))
-  pot.noodles.push(lying(190.0, 1152, left: 64.6))
-  pot.journey.ticks = 12 * watch.ticks_a_minute
+  pot.noodles =
+    List.filled_by(13, i => cooked(time_to_cook(43), foot: vector(10.0, 20.0 + 10.0 * F64(i))))
+  pot.noodles.push(
+    cooked(time_to_cook(80), foot: vector(10.0, 190.0), water: cooler_on_the_left(64.6))
+  )
+  pot.journey.ticks = 12 * minute
   expect reading(pot) == "Chalky, 45% at 12:00"
 
   pot.serve()
@@ -266,9 +268,8 @@ test "after five minutes in the bowl, noodles come back as done as they were, an
 }
 
 test "noodles that are put back are free, and have their whole two minutes before they stick" {
-  no_flame = Burner { flame: 0 }
-  var settling = lying(230.0, 432)
-  for _ in 0..110 * 3 { settling.settle(no_flame, Spoon {}) }
+  var settling = cooked(time_to_cook(30), foot: vector(10.0, 230.0))
+  lie(edit settling, no_flame, 110 * second)
 
   var pot = Pot(0, no_flame, water.cold, 1)
   pot.noodles = List.filled_by(14, i => if i < 3 { stuck_at(224.0, 230.0) } else { settling })
@@ -277,9 +278,9 @@ test "noodles that are put back are free, and have their whole two minutes befor
   pot.serve()
   pot.put_back()
   expect taste(pot).stuck == 0 and trouble.worst(pot.noodles, pot.burner) is none
-  for _ in 0..119 * 3 { _ = pot.advance(none) }
+  for _ in 0..2 * minute - second { _ = pot.advance(none) }
   expect taste(pot).stuck == 0
-  for _ in 0..3 { _ = pot.advance(none) }
+  for _ in 0..second { _ = pot.advance(none) }
   expect taste(pot).stuck == 14
 }
 
@@ -295,12 +296,12 @@ test "noodles that were swirling come back at rest" {
 
 test "only an underdone bowl can be put back" {
   (noodle, verdict, returned) = each(
-    (lying(100.0, 0), "crunchy", 14),
-    (lying(100.0, 1295), "chalky", 14),
-    (lying(100.0, 1296), "al_dente", 0),
-    (lying(100.0, 1440, left: 45.0), "patchy", 0),
-    (lying(100.0, 1800), "soft", 0),
-    (scorched_for(720), "scorched", 0),
+    (cooked(0), "crunchy", 14),
+    (cooked(time_to_cook(90) - 1), "chalky", 14),
+    (cooked(time_to_cook(90)), "al_dente", 0),
+    (cooked(time_to_cook(100), water: cooler_on_the_left(45.0)), "patchy", 0),
+    (cooked(time_to_cook(125)), "soft", 0),
+    (scorched_for(time_to_scorch(100)), "scorched", 0),
   )
 
   var pot = Pot(0, Burner {}, water.cold, 1)
@@ -313,7 +314,7 @@ test "only an underdone bowl can be put back" {
 
 test "a bowl goes back once at most, and not once it's been emptied or a new bundle has gone in" {
   var pot = boiling(0, 70)
-  pot.noodles = List.filled(14, lying(100.0, 720))
+  pot.noodles = List.filled(14, cooked(time_to_cook(50)))
   pot.serve()
   match each("put back", "emptied", "replaced") {
     "put back" => pot.put_back()
@@ -329,7 +330,7 @@ test "a bowl goes back once at most, and not once it's been emptied or a new bun
 
 test "putting noodles back doesn't wash off a scorch" {
   var pot = boiling(0, 70)
-  pot.noodles = List.filled(14, scorched_for(288))
+  pot.noodles = List.filled(14, scorched_for(time_to_scorch(40)))
   pot.serve()
   pot.put_back()
   expect taste(pot).stuck == 0 and taste(pot).scorch == 40

@@ -1,32 +1,24 @@
 import ./burner { Burner }
-import ./helpers { scorched_for }
-import ./motion { Grain }
+import ./helpers { cooked, minute, scorched_for, second, taste, time_to_cook, time_to_scorch }
 import ./mountain { Camp }
 import ./pot { Pot }
 import ./space { vector }
 import ./stir { Stir }
-import ./water { Water }
-
-// It lies level, at this depth, in water at 100 °C.
-fn cooked(y: F64, ticks: Int) -> Noodle {
-  var noodle = Noodle(vector(10.0, y), vector(1.0, 0.0), Grain { floor: 0.0, wave: 0.0 })
-  water = Water(100.0)
-  for _ in 0..ticks { noodle.cook(water) }
-  noodle
-}
+import ./water
 
 expect texture_of([]) is none
-expect texture_of([cooked(50.0, 1440)]) == Texture { mean: 100, firmest: 100, softest: 100 }
+expect texture_of([cooked(time_to_cook(100))]) == Texture { mean: 100, firmest: 100, softest: 100 }
 
-expect texture_of([cooked(50.0, 2160), cooked(50.0, 720)])
+expect texture_of([cooked(time_to_cook(150)), cooked(time_to_cook(50))])
   == Texture { mean: 100, firmest: 50, softest: 150 }
 
 // The steam is as good as water at 78 °C, and (33 / 55)² is 0.36.
-expect texture_of([cooked(-50.0, 1440)]) == Texture { mean: 36, firmest: 36, softest: 36 }
+expect texture_of([cooked(time_to_cook(100), foot: vector(10.0, -50.0))])
+  == Texture { mean: 36, firmest: 36, softest: 36 }
 
-// 2,318 ticks are 160.97%, and one more makes 161.04%.
-expect texture_of([cooked(50.0, 2318)])?.softest == 160
-expect texture_of([cooked(50.0, 2319)])?.softest == 161
+// A tick short of 161% is 160.97%, which is rounded down.
+expect texture_of([cooked(time_to_cook(161) - 1)])?.softest == 160
+expect texture_of([cooked(time_to_cook(161))])?.softest == 161
 
 test "each verdict begins and ends where it should" {
   means: List<Doneness> = [0, 19, 20, 89, 90, 120, 121, 160, 161, 200]
@@ -51,7 +43,7 @@ test "a batch that has gone to mush in places on a low flame isn't al dente" {
 
   var pot = Pot(0, Burner { flame: 25, place: 40 }, water.cold, 1)
   pot.add_noodles()
-  for _ in 0..7400 { _ = pot.advance(none) }
+  for _ in 0..41 * minute + 20 { _ = pot.advance(none) }
   texture = texture_of(pot.noodles) else panic("the noodles have gone")
   expect texture.mean == 107 and texture.firmest == 72
   expect pot.noodles.flat_map(noodle => noodle.softness).max().map(percent) == 188
@@ -59,9 +51,14 @@ test "a batch that has gone to mush in places on a low flame isn't al dente" {
 }
 
 test "a texture counts the stuck noodles, and rounds the worst scorch down" {
-  (ticks, worst) = each((7, 0), (288, 40), (719, 99), (720, 100))
-  texture =
-    texture_of([scorched_for(3), cooked(50.0, 432), scorched_for(ticks)]) else panic("no noodles")
+  (ticks, worst) = each(
+    (time_to_scorch(1) - 1, 0),
+    (time_to_scorch(40), 40),
+    (time_to_scorch(100) - 1, 99),
+    (time_to_scorch(100), 100),
+  )
+  texture = texture_of([scorched_for(second), cooked(time_to_cook(30)), scorched_for(ticks)])
+    else panic("no noodles")
   expect texture.stuck == 2 and texture.scorch == worst
 }
 
@@ -96,8 +93,6 @@ fn started_at(camp: Camp, seed: Int) -> Pot {
   pot
 }
 
-fn taste(pot: Pot) -> Texture { texture_of(pot.noodles) else panic("the noodles have gone") }
-
 // A cook who stirs presses Stir every three minutes, and whenever the batch reads "Clumped".
 fn is_ever_al_dente(take pot: Pot, is_stirred: Bool) -> Bool {
   var stir = Stir()
@@ -105,7 +100,9 @@ fn is_ever_al_dente(take pot: Pot, is_stirred: Bool) -> Bool {
     _ = pot.advance(stir.next_goal())
     verdict = taste(pot).verdict()
     if verdict is :al_dente | :soft | :scorched { return verdict == :al_dente }
-    if is_stirred and (pot.journey.ticks % 540 == 0 or verdict == :clumped) { stir.start() }
+    if is_stirred and (pot.journey.ticks % (3 * minute) == 0 or verdict == :clumped) {
+      stir.start()
+    }
   }
 }
 
