@@ -6,6 +6,21 @@ import ./helpers {
 
 with test_tabs
 
+test "the README's example earns a first stamp" {
+  set_time_limit(240s)
+
+  tab = open_camp()
+  tab.click("Start again with cold water")
+  stir_until(tab, 3s, () => text_of(tab, ".narrator") == "The noodles are al dente. Serve them!")
+
+  // Seventeen minutes on the watch are 51 real seconds.
+  expect text_of(tab, "#noodles").contains(" at 17:")
+  wait(2s)
+  tab.click("Serve")
+  expect text_of(tab, "dialog h2, dialog h2 + p, dialog .stamp")
+    == "Al dente | Springy all the way through. | Stamped: Seashore"
+}
+
 test "al dente noodles earn a stamp that outlasts a reload, and lead on to the next camp" {
   set_time_limit(240s)
 
